@@ -1,0 +1,57 @@
+import ./calls { Fare, Loudness }
+
+const to_kireka = Passenger {
+  id: 1,
+  stop: :kireka,
+  row: :middle,
+  purse: 5,
+  patience: 2,
+  nearest_bay: 0,
+}
+
+fn call(destination: Stop, fare: Fare, loudness: Loudness) -> Call? {
+  Call { destination, fare, loudness }
+}
+
+test "she boards a bus that goes to her stop or past it, and no other" {
+  destination = each(Stop.all)
+  chosen = to_kireka.choose_bay([call(destination, 3, 3)], [8], none)
+  expect (chosen == 0) == (destination is :kireka | :mukono)
+}
+
+test "she passes over a bus that she can't hear, can't afford, can't fit in or has given up on" {
+  expect to_kireka.choose_bay([call(:kireka, 5, 2)], [1], none) == 0
+  expect to_kireka.choose_bay([call(:kireka, 5, 1)], [1], none) is none
+  expect to_kireka.choose_bay([call(:kireka, 5, 2), call(:entebbe, 5, 4)], [1, 1], none) is none
+  expect to_kireka.choose_bay([call(:kireka, 6, 2)], [1], none) is none
+  expect to_kireka.choose_bay([call(:kireka, 5, 2)], [0], none) is none
+  expect to_kireka.choose_bay([call(:kireka, 5, 2)], [1], 0) is none
+}
+
+test "she prefers the louder, the cheaper or the fuller bus" {
+  expect to_kireka.choose_bay([call(:kireka, 4, 4), call(:kireka, 4, 5)], [8, 8], none) == 1
+  expect to_kireka.choose_bay([call(:kireka, 4, 4), call(:kireka, 3, 4)], [8, 8], none) == 1
+  expect to_kireka.choose_bay([call(:kireka, 4, 4), call(:kireka, 4, 4)], [8, 7], none) == 1
+}
+
+test "a coin off the fare is worth more than one empty seat, and less than three" {
+  calls = [call(:kireka, 4, 4), call(:kireka, 3, 4)]
+  expect to_kireka.choose_bay(calls, [4, 5], none) == 1
+  expect to_kireka.choose_bay(calls, [4, 7], none) == 0
+}
+
+test "between equal buses she takes the first that she comes to" {
+  calls = [call(:kireka, 4, 4), none, call(:kireka, 4, 4), none]
+  chosen = List.filled_by(4, bay => {
+    Passenger { ..to_kireka, nearest_bay: bay }.choose_bay(calls, [8, 8, 8, 8], none)
+  })
+
+  expect chosen == [0, 2, 2, 0]
+}
+
+test "a newcomer's purse and patience are within the published ranges" (seed: Int) {
+  var rng = random.new(seed)
+  passenger = random_passenger(edit rng, 1, 3)
+  expect 0 <= passenger.purse - 2 * passenger.stop.distance <= 3
+  expect 2 <= passenger.patience <= 4 and passenger.nearest_bay < 3
+}
