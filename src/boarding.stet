@@ -1,0 +1,50 @@
+// The crowd in the park, and how it boards once the calls are out.
+import ./bus { Bus, Rider }
+import ./calls { Call }
+import ./passengers { Passenger, is_suited }
+
+// `shunned` is the bay of the bus that she last climbed off.
+pub data Waiting { passenger: Passenger, since_round: Int, shunned: Size? = none }
+
+// Whether this bay's call is one that she could take, and she's down for the fare that it named.
+pub spec fn answered_call(rider: Rider, calls: [Call?], bay: Int) -> Bool {
+  is_suited(rider.passenger, calls, bay) and calls[bay] is some(call) and rider.fare == call.fare
+}
+
+// Lets the crowd choose one by one, so each passenger sees the seats that those before her took.
+// Returns those who are left standing.
+pub fn board(edit buses: List<Bus>, crowd: [Waiting], calls: [Call?], round: Int) -> List<Waiting> {
+  proved require buses.size == calls.size
+  proved require every bay, bus in buses {
+    if calls[bay] is some(call) { bus.sign == call.destination }
+  }
+
+  claim buses.size == old buses.size
+  claim every bay, bus in buses {
+    every rider in bus.riders {
+      (old buses)[bay].riders.has(rider) or answered_call(rider, calls, bay)
+    }
+  }
+
+  var standing = List<Waiting>()
+  for waiting in crowd {
+    invariant buses.size == calls.size
+    invariant every bay, bus in buses { bus.sign == (old buses)[bay].sign }
+    invariant every bay, bus in buses {
+      every rider in bus.riders {
+        (old buses)[bay].riders.has(rider) or answered_call(rider, calls, bay)
+      }
+    }
+
+    passenger = waiting.passenger
+    empty_seats = buses.map(bus => bus.empty_seats())
+    if passenger.choose_bay(calls, empty_seats, waiting.shunned) is some(bay) {
+      call = calls[bay] else panic("she only chooses a bus that called")
+      buses[bay].admit(Rider { passenger, fare: call.fare, boarded_in_round: round })
+    } else {
+      standing.push(waiting)
+    }
+  }
+
+  standing
+}

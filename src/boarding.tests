@@ -1,0 +1,39 @@
+import ./routes { Stop }
+
+fn crowd_for(stop: Stop, count: Size) -> List<Waiting> {
+  List.filled_by(count, id => {
+    passenger = Passenger { id, stop, row: :front, purse: 5, patience: 2, nearest_bay: id % 2 }
+    Waiting { passenger, since_round: 1 }
+  })
+}
+
+// Returns the ids of the riders in each bus, and of those who were left standing.
+fn outcome(crowd: [Waiting], calls: [Call?]) -> (List<List<Int>>, List<Int>) {
+  var buses = calls.map(_ => Bus.new())
+  for bay, call in calls {
+    if call is some(made) { _ = buses[bay].set_sign(made.destination) }
+  }
+
+  standing = board(edit buses, crowd, calls, 1)
+  riders = buses.map(bus => bus.riders.map(rider => rider.passenger.id))
+  (riders, standing.map(waiting => waiting.passenger.id))
+}
+
+const to_kireka = Call { destination: :kireka, fare: 4, loudness: 4 }
+
+test "the last seat goes to whoever has waited longest" {
+  (riders, standing) = outcome(crowd_for(:kireka, 10), [to_kireka, none])
+  expect riders == [[0, 1, 2, 3, 4, 5, 6, 7], []]
+  expect standing == [8, 9]
+}
+
+test "one rider draws the next, and the rival gets the overflow" {
+  (riders, standing) = outcome(crowd_for(:nakawa, 10), [to_kireka, to_kireka])
+  expect riders == [[0, 1, 2, 3, 4, 5, 6, 7], [8, 9]]
+  expect standing.is_empty()
+}
+
+test "nobody boards for the other road, or in a silent park" {
+  expect outcome(crowd_for(:kibuye, 2), [to_kireka, none]).1 == [0, 1]
+  expect outcome(crowd_for(:kireka, 2), [none, none]).1 == [0, 1]
+}
