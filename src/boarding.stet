@@ -11,14 +11,16 @@ pub spec fn answered_call(rider: Rider, calls: [Call?], bay: Int) -> Bool {
   is_suited(rider.passenger, calls, bay) and calls[bay] is some(call) and rider.fare == call.fare
 }
 
+pub spec fn signs_match(buses: [Bus], calls: [Call?]) -> Bool {
+  buses.size == calls.size and every bay, bus in buses {
+    if calls[bay] is some(call) { bus.sign == call.destination }
+  }
+}
+
 // Lets the crowd choose one by one, so each passenger sees the seats that those before her took.
 // Returns those who are left standing.
 pub fn board(edit buses: List<Bus>, crowd: [Waiting], calls: [Call?], round: Int) -> List<Waiting> {
-  proved require buses.size == calls.size
-  proved require every bay, bus in buses {
-    if calls[bay] is some(call) { bus.sign == call.destination }
-  }
-
+  proved require signs_match(buses, calls)
   claim buses.size == old buses.size
   claim every bay, bus in buses {
     every rider in bus.riders {

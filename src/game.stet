@@ -1,0 +1,239 @@
+// One game, from the first round to the last. A conductor is known by the number of their bay.
+//
+// A move is only noted when it arrives, in a field that no other module can read. Everything else
+// happens in `play_round`, which sees the moves by bay and not by when they came.
+import random
+import ./boarding { Waiting, answered_call, board, signs_match }
+import ./bus { Arrival, Bus, Rider }
+import ./calls { Call, loudness_of, reach }
+import ./passengers { random_passenger }
+import ./routes { Stop }
+
+pub const min_players = 3
+pub const max_players = 6
+pub const full_voice = 20
+pub const voice_regained = 3  // in each round that a conductor doesn't call
+pub const crowd_patience = 4  // how many rounds a passenger stands in the park before she gives up
+const first_crowd_per_bus = 6
+const newcomers_per_bus = 3
+
+pub type PlayerCount = Int where min_players <= it <= max_players
+pub type Voice = Int where 0 <= it <= full_voice
+pub type Move = call(Call) | rest
+pub type Refusal = on_the_road | already_moved | too_hoarse(Voice)
+
+pub type Event =
+  | arrived(bay: Size, arrival: Arrival)
+  | came_back(bay: Size)
+  | called(bay: Size, call: Call, reach: Int, boarded: Int)
+  | rested(bay: Size)
+  | stranded(bay: Size, count: Size)
+  | departed(bay: Size, destination: Stop)
+  | lost_patience(bay: Size, count: Size)
+  | gave_up(count: Size)
+
+pub type Game {
+  pub readonly round: Int = 1,
+  pub readonly last_round: Int,
+  pub readonly buses: List<Bus>,
+  pub readonly voices: List<Voice>,
+  pub readonly crowd: List<Waiting> = [],  // whoever has stood longest comes first
+  moves: List<Move?>,
+  rng: random.Rng,
+  passengers_so_far: Int = 0,
+}
+  claim @buses.size > 0 and @voices.size == @buses.size and @moves.size == @buses.size
+
+  // Only a conductor who is in the park, and has the voice for it, has a call waiting.
+  claim every bay, move in @moves {
+    if move is some(:call(call)) { not @buses[bay].is_on_road and call.loudness <= @voices[bay] }
+  }
+
+pub fn Game.new(players: PlayerCount, last_round: Int, seed: Int) -> Game {
+  var game = Game {
+    last_round,
+    buses: List.filled(players, Bus.new()),
+    voices: List.filled(players, Voice(full_voice)),
+    moves: List<Move?>.filled(players, none),
+    rng: random.new(seed),
+  }
+
+  game.add_newcomers(first_crowd_per_bus * players)
+  game
+}
+
+fn Game.add_newcomers(edit self, count: Size) {
+  for _ in 0..count {
+    @passengers_so_far += 1
+    passenger = random_passenger(edit @rng, @passengers_so_far, @buses.size)
+    @crowd.push(Waiting { passenger, since_round: @round })
+  }
+}
+
+pub fn Game.is_over(self) -> Bool { @round > @last_round }
+
+// Whether this conductor could still move in this round.
+pub fn Game.is_awaited(self, bay: Size) -> Bool {
+  not @buses[bay].is_on_road and @moves[bay] is none
+}
+
+// Notes a conductor's secret move, or says why not. The first move of a round is final.
+pub fn Game.submit(edit self, bay: Size, move: Move) -> Refusal? {
+  require bay < @buses.size
+  claim identical(self, Game { ..old self, moves: @moves })
+  claim if result is none { @moves[bay] == move } else { @moves == old @moves }
+
+  if @buses[bay].is_on_road { return :on_the_road }
+  if @moves[bay] is not none { return :already_moved }
+  if move is :call(call) and call.loudness > @voices[bay] { return :too_hoarse(@voices[bay]) }
+  @moves[bay] = move
+  none
+}
+
+// Swapping two conductors' moves changes neither the game nor the answers that they get. Such swaps
+// lead from any order of arrival to any other.
+pub fn moves_commute(game: Game, a: Size, a_move: Move, b: Size, b_move: Move) -> ProofOnly<Bool> {
+  require a < game.buses.size, b < game.buses.size, a != b
+  claim result
+
+  var a_first = game, b_first = game
+  a_early = a_first.submit(a, a_move)
+  b_late = a_first.submit(b, b_move)
+  b_early = b_first.submit(b, b_move)
+  a_late = b_first.submit(a, a_move)
+  proof_only(identical(a_first, b_first) and a_early == a_late and b_early == b_late)
+}
+
+fn call_of(move: Move?) -> Call? {
+  if move is some(:call(call)) { call } else { none }
+}
+
+// Plays the moves that were noted, and opens the next round. A conductor who made none is silent.
+pub fn Game.play_round(edit self) -> List<Event> {
+  // Whoever is newly aboard a bus answered its conductor's call in this round.
+  claim @buses.size == old @buses.size
+  claim every bay, bus in @buses {
+    every rider in bus.riders {
+      (old @buses)[bay].riders.has(rider) or answered_call(rider, (old @moves).map(call_of), bay)
+    }
+  }
+
+  // A call costs exactly its loudness.
+  claim every bay, move in old @moves {
+    if move is some(:call(call)) { @voices[bay] == (old @voices)[bay] - call.loudness }
+  }
+
+  calls = @moves.map(call_of)
+  @moves = List<Move?>.filled(@buses.size, none)
+  @voices = List.filled_by(calls.size, bay => voice_after(@voices[bay], calls[bay]))
+
+  var events = List<Event>()
+  set_signs(edit @buses, edit @crowd, calls, @round, edit events)
+  board_crowd(edit @buses, edit @crowd, calls, @round, edit events)
+  move_buses(edit @buses, edit events)
+  lose_impatient(edit @buses, edit @crowd, @round, edit events)
+  @round += 1
+  @add_newcomers(newcomers_per_bus * @buses.size)
+  events
+}
+
+fn voice_after(voice: Voice, call: Call?) -> Voice {
+  proved require loudness_of(call) <= voice
+
+  if call is some(made) { voice - made.loudness } else { min(voice + voice_regained, full_voice) }
+}
+
+spec fn nobody_boarded(before: [Bus], after: [Bus]) -> Bool {
+  after.size == before.size and every bay, bus in after {
+    every rider in bus.riders { before[bay].riders.has(rider) }
+  }
+}
+
+fn set_signs(
+  edit buses: List<Bus>,
+  edit crowd: List<Waiting>,
+  calls: [Call?],
+  round: Int,
+  edit events: List<Event>,
+) {
+  proved require buses.size == calls.size
+  proved require every bay, bus in buses { calls[bay] is none or not bus.is_on_road }
+  claim nobody_boarded(old buses, buses)
+  claim signs_match(buses, calls)
+
+  for bay, edit bus in buses {
+    call = calls[bay] else continue
+    stranded = bus.set_sign(call.destination)
+    if not stranded.is_empty() { events.push(:stranded(bay, stranded.size)) }
+    return_to_crowd(edit crowd, stranded, bay, round)
+  }
+}
+
+fn board_crowd(
+  edit buses: List<Bus>,
+  edit crowd: List<Waiting>,
+  calls: [Call?],
+  round: Int,
+  edit events: List<Event>,
+) {
+  proved require signs_match(buses, calls)
+
+  counts_before = buses.map(bus => bus.riders.size)
+  crowd = board(edit buses, crowd, calls, round)
+  for bay, bus in buses {
+    if calls[bay] is some(call) {
+      events.push(:called(bay, call, reach(calls, bay), bus.riders.size - counts_before[bay]))
+    } else if not bus.is_on_road {
+      events.push(:rested(bay))
+    }
+  }
+}
+
+// Each bus on the road makes a stop, and each full one in the park sets off.
+fn move_buses(edit buses: List<Bus>, edit events: List<Event>) {
+  claim nobody_boarded(old buses, buses)
+
+  for bay, edit bus in buses {
+    if bus.is_on_road {
+      events.push(:arrived(bay, bus.drive()))
+      if not bus.is_on_road { events.push(:came_back(bay)) }
+    } else if bus.leave_if_full() is some(destination) {
+      events.push(:departed(bay, destination))
+    }
+  }
+}
+
+fn lose_impatient(
+  edit buses: List<Bus>,
+  edit crowd: List<Waiting>,
+  round: Int,
+  edit events: List<Event>,
+) {
+  claim nobody_boarded(old buses, buses)
+
+  for bay, edit bus in buses {
+    fed_up = bus.lose_impatient(round)
+    if not fed_up.is_empty() { events.push(:lost_patience(bay, fed_up.size)) }
+    return_to_crowd(edit crowd, fed_up, bay, round)
+  }
+
+  count_before = crowd.size
+  crowd.retain(waiting => round - waiting.since_round + 1 < crowd_patience)
+  if crowd.size < count_before { events.push(:gave_up(count_before - crowd.size)) }
+}
+
+fn return_to_crowd(edit crowd: List<Waiting>, riders: [Rider], bay: Size, round: Int) {
+  for rider in riders {
+    crowd.push(Waiting { passenger: rider.passenger, since_round: round, shunned: bay })
+  }
+}
+
+// After the last round, the buses that have left finish their trips.
+pub fn Game.finish_trips(edit self) -> List<Event> {
+  var events = List<Event>()
+  for bay, edit bus in @buses {
+    while bus.is_on_road { events.push(:arrived(bay, bus.drive())) }
+  }
+
+  events
+}

@@ -1,0 +1,89 @@
+import ./calls { Fare, Loudness }
+import ./passengers { Passenger }
+
+fn call(destination: Stop, fare: Fare, loudness: Loudness) -> Move {
+  :call(Call { destination, fare, loudness })
+}
+
+// A game of three, with only these people in the park.
+fn game_with(count: Size, stop: Stop, patience: Int = 2) -> Game {
+  crowd = List.filled_by(count, at => {
+    passenger = Passenger { id: -1 - at, stop, row: :front, purse: 9, patience, nearest_bay: 0 }
+    Waiting { passenger, since_round: 1 }
+  })
+
+  Game { ..Game.new(3, 12, 1), crowd }
+}
+
+// Plays a round, and sends its newcomers away.
+fn Game.play(edit self, moves: [(Size, Move)]) -> List<Event> {
+  for (bay, move) in moves { expect @submit(bay, move) is none }
+  events = @play_round()
+  @crowd.retain(waiting => waiting.passenger.id < 0)
+  events
+}
+
+test "a full bus leaves at once, and is paid only when its riders get there" {
+  var game = game_with(8, :kireka)
+  expect game.play([(0, call(:kireka, 5, 3))]).has(:departed(0, :kireka))
+  expect game.submit(0, :rest) == :on_the_road
+  _ = game.play([])
+  expect game.buses[0].takings == 0
+
+  events = game.play([])
+  expect events.has(:arrived(0, Arrival { stop: :kireka, rider_count: 8, fares: 40 }))
+  expect events.has(:came_back(0)) and game.is_awaited(0)
+}
+
+test "impatient riders climb off, won't get back on, and take a rival's bus" {
+  var game = game_with(3, :nakawa)
+  _ = game.play([(0, call(:nakawa, 1, 3))])
+  expect not game.play([]).has(:lost_patience(0, 3))
+  expect game.play([]).has(:lost_patience(0, 3))
+  _ = game.play([(0, call(:nakawa, 1, 9)), (1, call(:nakawa, 9, 3))])
+  expect game.buses.map(bus => bus.riders.size) == [0, 3, 0]
+}
+
+test "riders who are stranded by a new destination can board a rival in the same round" {
+  var game = game_with(3, :kireka)
+  _ = game.play([(0, call(:kireka, 3, 3))])
+  expect game.play([(0, call(:entebbe, 3, 3)), (2, call(:mukono, 6, 3))]).has(:stranded(0, 3))
+  expect game.buses.map(bus => bus.riders.map(rider => Int(rider.fare))) == [[], [], [6, 6, 6]]
+}
+
+test "a higher fare doesn't apply to those who are already aboard" {
+  var game = game_with(2, :kireka)
+  _ = game.play([(0, call(:kireka, 3, 3))])
+  _ = game.play([(0, call(:kireka, 9, 3))])
+  expect game.buses[0].riders.map(rider => Int(rider.fare)) == [3, 3]
+}
+
+test "a passenger whom nobody takes gives up after four rounds" {
+  var game = game_with(2, :kireka)
+  for _ in 0..3 { _ = game.play([]) }
+  expect game.crowd.size == 2
+  expect game.play([]).has(:gave_up(2))
+}
+
+test "calls use up voice, and rest brings some back" {
+  var game = game_with(0, :kireka)
+  for _ in 0..2 { _ = game.play([(0, call(:kireka, 3, 9))]) }
+  expect game.submit(0, call(:kireka, 3, 3)) == :too_hoarse(2)
+  _ = game.play([(0, call(:kireka, 3, 2))])
+  _ = game.play([(0, :rest)])
+  expect game.voices == [3, 20, 20]
+}
+
+test "the first move of a round is final" {
+  var game = game_with(1, :kireka)
+  expect game.submit(0, :rest) is none
+  expect game.submit(0, call(:kireka, 3, 3)) == :already_moved
+  expect game.play([]).has(:rested(0))
+}
+
+test "at the end, a bus that has left is paid and one that hasn't is not" {
+  var game = game_with(15, :entebbe)
+  _ = game.play([(0, call(:entebbe, 5, 4)), (1, call(:entebbe, 6, 4))])
+  _ = game.finish_trips()
+  expect game.buses.map(bus => bus.takings) == [40, 0, 0]
+}
