@@ -3,7 +3,6 @@ import ./routes { Stop }
 
 pub const max_fare = 9
 pub const max_loudness = 9
-pub const noise_per_din = 4  // This much of the rivals' loudness cancels one of yours.
 
 pub type Fare = Int where 1 <= it <= max_fare
 pub type Loudness = Int where 1 <= it <= max_loudness
@@ -19,13 +18,16 @@ pub table Row | depth: Int {
 
 // In these functions, `calls` has an item for each bay, which is none if its conductor is silent.
 
-// How many rows into the crowd a bay's call carries. A call that's drowned out carries none.
+// How many rows into the crowd a bay's call carries. The din is half of the rivals' average
+// loudness. A share of their total would drown out every call in a game of six.
 pub fn reach(calls: [Call?], bay: Size) -> Int {
   require bay < calls.size
   claim 0 <= result <= loudness_of(calls[bay])
 
   own = loudness_of(calls[bay])
-  din = (calls.sum(call => loudness_of(call)) - own) / noise_per_din
+  rival_count = calls.size - 1
+  if rival_count == 0 { return own }
+  din = (calls.sum(call => loudness_of(call)) - own) / (2 * rival_count)
   max(own - din, 0)
 }
 
@@ -43,7 +45,8 @@ pub spec fn carries_to(calls: [Call?], bay: Int, row: Row) -> Bool {
   if not (0 <= bay < calls.size) { return false }
   call = calls[bay] else return false
   rivals = calls.sum(other => other?.loudness else 0) - call.loudness
-  call.loudness - rivals / 4 >= row.depth
+  din = if calls.size == 1 { 0 } else { rivals / (2 * (calls.size - 1)) }
+  call.loudness - din >= row.depth
 }
 
 // Spending more voice never loses a listener, and never wins one for a rival.

@@ -9,15 +9,15 @@ test "in a quiet park, a call carries one row for each point of loudness" {
   expect Row.all.map(row => is_heard(calls, 0, row)) == [true, true, false]
 }
 
-test "every four points of the rivals' loudness cost a call one row" {
+test "a call loses half of its rivals' average loudness" {
   expect reach(shouts([3, 1, 2]), 0) == 3
   expect reach(shouts([3, 2, 2]), 0) == 2
   expect reach(shouts([3, 4, 4]), 0) == 1
   expect reach(shouts([3, 9, 9]), 0) == 0
 }
 
-test "when six conductors all scream, nobody is heard" {
-  expect not is_heard(shouts([9, 9, 9, 9, 9, 9]), each(0..6), each(Row.all))
+test "conductors who are equally loud are heard as well in a game of six as in one of three" {
+  expect reach(shouts(List.filled(each(3..=6), 5)), 0) == 3
 }
 
 test "a silent conductor isn't heard, even in a silent park" {

@@ -6,15 +6,14 @@ import random
 import ./boarding { Waiting, answered_call, board, signs_match }
 import ./bus { Arrival, Bus, Rider }
 import ./calls { Call, loudness_of, reach }
-import ./passengers { random_passenger }
+import ./passengers { random_passenger, random_stop }
 import ./routes { Stop }
 
 pub const min_players = 3
 pub const max_players = 6
 pub const full_voice = 20
-pub const voice_regained = 3  // in each round that a conductor doesn't call
+pub const voice_regained = 2  // in each round that a conductor doesn't call
 pub const crowd_patience = 4  // how many rounds a passenger stands in the park before she gives up
-const first_crowd_per_bus = 6
 const newcomers_per_bus = 3
 
 pub type PlayerCount = Int where min_players <= it <= max_players
@@ -58,14 +57,17 @@ pub fn Game.new(players: PlayerCount, last_round: Int, seed: Int) -> Game {
     rng: random.new(seed),
   }
 
-  game.add_newcomers(first_crowd_per_bus * players)
+  for _ in 0..2 { game.add_newcomers() }  // The park opens with a crowd.
   game
 }
 
-fn Game.add_newcomers(edit self, count: Size) {
-  for _ in 0..count {
+// Some come as a party for one stop, so that the best route changes from round to round.
+fn Game.add_newcomers(edit self) {
+  party_stop = random_stop(edit @rng)
+  for at in 0..newcomers_per_bus * @buses.size {
+    stop = if at % newcomers_per_bus == 0 { party_stop } else { random_stop(edit @rng) }
     @passengers_so_far += 1
-    passenger = random_passenger(edit @rng, @passengers_so_far, @buses.size)
+    passenger = random_passenger(edit @rng, @passengers_so_far, stop, @buses.size)
     @crowd.push(Waiting { passenger, since_round: @round })
   }
 }
@@ -133,7 +135,7 @@ pub fn Game.play_round(edit self) -> List<Event> {
   move_buses(edit @buses, edit events)
   lose_impatient(edit @buses, edit @crowd, @round, edit events)
   @round += 1
-  @add_newcomers(newcomers_per_bus * @buses.size)
+  @add_newcomers()
   events
 }
 

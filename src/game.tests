@@ -71,7 +71,7 @@ test "calls use up voice, and rest brings some back" {
   expect game.submit(0, call(:kireka, 3, 3)) == :too_hoarse(2)
   _ = game.play([(0, call(:kireka, 3, 2))])
   _ = game.play([(0, :rest)])
-  expect game.voices == [3, 20, 20]
+  expect game.voices == [2, 20, 20]
 }
 
 test "the first move of a round is final" {

@@ -17,12 +17,18 @@ pub data Passenger {
 }
 
 // What passengers who go this far can pay, from the poorest to the richest.
-pub fn purse_range(stop: Stop) -> (Int, Int) { (2 * stop.distance, 2 * stop.distance + 3) }
+pub fn purse_range(stop: Stop) -> (Int, Int) { (stop.distance + 2, stop.distance + 6) }
 
-pub fn random_passenger(edit rng: random.Rng, id: Int, bay_count: Size) -> Passenger {
+const stops_by_popularity: List<Stop> =
+  Stop.all.flat_map(stop => List.filled(stop.popularity, stop))
+
+pub fn random_stop(edit rng: random.Rng) -> Stop {
+  stops_by_popularity[rng.below(stops_by_popularity.size)]
+}
+
+pub fn random_passenger(edit rng: random.Rng, id: Int, stop: Stop, bay_count: Size) -> Passenger {
   require bay_count > 0
 
-  stop = Stop.all[rng.below(Stop.all.size)]
   (poorest, richest) = purse_range(stop)
   Passenger {
     id,

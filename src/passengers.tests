@@ -49,9 +49,9 @@ test "between equal buses she takes the first that she comes to" {
   expect chosen == [0, 2, 2, 0]
 }
 
-test "a newcomer's purse and patience are within the published ranges" (seed: Int) {
+test "a newcomer's purse and patience are within the published ranges" (seed: Int, stop: Stop) {
   var rng = random.new(seed)
-  passenger = random_passenger(edit rng, 1, 3)
-  expect 0 <= passenger.purse - 2 * passenger.stop.distance <= 3
+  passenger = random_passenger(edit rng, 1, stop, 3)
+  expect 2 <= passenger.purse - stop.distance <= 6
   expect 2 <= passenger.patience <= 4 and passenger.nearest_bay < 3
 }

@@ -1,15 +1,16 @@
 // The map. Two roads leave the park, and each forks after its first stop.
 
-// `distance` is how many rounds the drive from the park takes.
-pub table Stop | distance: Int {
-  nakawa       | 1
-  ntinda       | 2
-  kireka       | 2
-  mukono       | 3
-  kibuye       | 1
-  nateete      | 2
-  kajjansi     | 2
-  entebbe      | 3
+// `distance` is how many rounds the drive from the park takes, and `popularity` is the stop's
+// relative share of the passengers.
+pub table Stop | distance: Int | popularity: Size {
+  nakawa       | 1             | 4
+  ntinda       | 2             | 3
+  kireka       | 2             | 2
+  mukono       | 3             | 2
+  kibuye       | 1             | 4
+  nateete      | 2             | 3
+  kajjansi     | 2             | 2
+  entebbe      | 3             | 2
 }
 
 // The stops that a bus makes on its way to a destination, in order.
