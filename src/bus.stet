@@ -57,7 +57,9 @@ pub fn Bus.admit(edit self, rider: Rider) {
   @riders.push(rider)
 }
 
-fn Rider.is_fed_up(self, round: Int) -> Bool { round - @boarded_in_round >= @passenger.patience }
+pub fn Rider.is_fed_up(self, round: Int) -> Bool {
+  round - @boarded_in_round >= @passenger.patience
+}
 
 // Returns the riders who have sat in the park for as long as they will, who climb off unpaid.
 pub fn Bus.lose_impatient(edit self, round: Int) -> List<Rider> {
