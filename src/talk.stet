@@ -1,35 +1,104 @@
 // Handles one connection: it reads each line, parses it, and sends the reply.
 import net
+import shared_state
 import tasks
 import server/listener
 import ./command { parse_command }
 import ./routes
+import ./state { Player, Shared }
 
 const max_line_size = 256
 
 pub const options: listener.Options = listener.Options {
   files_per_connection: 0,
+  memory_per_connection: 128 << 10,  // an outbox, and the one before it that's being sent
+  idle_timeout: 10m,                 // for a visitor, who may be reading the rules
   shutdown_timeout: 4s,
   limits: tasks.Limits { cpu: :per_slice(10s), memory: 1 << 20 },
 }
 
+const greeting = "Welcome to Leaving When Full. Type join NAME to play, or help for the rules.\n"
+
+fn sorry(explanation: Str) -> Text { "Sorry: {explanation}.\n" }
+
+// However the connection ends, even in a panic, its Membership is dropped and the player leaves.
+unique type Membership { player: Player } cleanup leave(player)
+
+fn leave(player: Player) {
+  shared_state.change(Shared, (state, tx) => state.leave(edit tx, player))
+}
+
 pub fn handle_connection(edit connection: listener.Connection) {
-  connection.send("Welcome to Leaving When Full.\n")
+  connection.send(greeting)
+  membership = serve_visitor(edit connection) else return
+
+  // A player may wait long for others. Keepalive drops a dead one.
+  connection.idle_timeout = forever
+  serve_player(edit connection, membership.player)
+}
+
+// Answers a visitor until they join a park. Returns none if the connection should end instead.
+fn serve_visitor(edit connection: listener.Connection) -> Membership? {
   loop {
     connection.mark_idle()
     line = connection.read_line(max_line_size)
+    if line.trim().is_empty() { continue }
+    command = parse_command(line) catch e {
+      connection.send(sorry(e.explanation()))
 
-    // A line that's no command closes the connection, since the client may be speaking some other
-    // protocol.
-    command = parse_command(line) catch _ {
-      return connection.send("Sorry: that isn't a command.\n")
+      // The client may be speaking some other protocol.
+      if e is :not_a_command { return none }
+      continue
     }
 
     match command {
       :map => connection.send(routes.describe_routes())
-      :quit => return connection.send("Goodbye.\n")
+      :quit => {
+        connection.send("Goodbye.\n")
+        return none
+      }
+      :join(name, park) => {
+        player = Player { park, name }
+        shared_state.change(Shared, (state, tx) => state.join(edit tx, player)) catch e {
+          connection.send(sorry(e.explanation()))
+          continue
+        }
+
+        return Membership { player }
+      }
     }
   }
+}
+
+// Replies go through the outbox too, which keeps them in order with the park's announcements.
+fn serve_player(edit connection: listener.Connection, player: Player) {
+  loop {
+    outbox = shared_state.change(Shared, (state, _) => state.take_outbox(player))
+    connection.send(outbox.text)
+    if outbox.is_last { return }
+
+    connection.mark_idle()
+    line = connection.read_line_or(
+      max_line_size,
+      player.output_key(),
+      () => shared_state.read(Shared, state => state.has_output(player)),
+    ) else continue
+    if line.trim().is_empty() { continue }
+    command = parse_command(line) catch e {
+      tell(player, sorry(e.explanation()))
+      continue
+    }
+
+    match command {
+      :map => tell(player, routes.describe_routes())
+      :quit => return connection.send("Goodbye.\n")
+      :join(_, _) => tell(player, sorry("you're already in a park"))
+    }
+  }
+}
+
+fn tell(player: Player, text: Str) {
+  shared_state.change(Shared, (state, tx) => state.tell(edit tx, player, text))
 }
 
 // The listener calls this whenever a connection ends, unless handle_connection returned normally.

@@ -1,0 +1,15 @@
+test "case and extra spaces don't matter" {
+  expect parse_command("  MAP ") == :map
+  expect parse_command("Join  Ann\tNew") == :join("ann", "new")
+  expect parse_command("dance") fails :not_a_command
+}
+
+test "a name is short, and has only letters and digits" {
+  expect parse_command("join abcdefghijk2") == :join("abcdefghijk2", "old")
+  name = each("", "abcdefghijklm", "a.b", "zoë", "a\x1b[2j", "a b c")
+  expect parse_command("join {name}") fails :bad_join
+}
+
+test "any bytes are either a command or explained" (line: [u8]) {
+  _ = parse_command(line) catch e { expect not e.explanation().is_empty() }
+}

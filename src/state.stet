@@ -1,0 +1,65 @@
+// What all connections share: the parks, and what each player has yet to be sent. A change runs on
+// a draft, so if it fails or panics, the state stays as it was and the other players carry on.
+import shared_state { SharedState, Table, Tx, Visitor }
+import tasks
+import ./command { Name }
+import ./park { Letter, Park }
+
+const max_outbox_size = 64 << 10  // A player who falls further behind than this is disconnected.
+const output_added = tasks.Notify.new()
+
+pub data Player { park: Name, name: Name }
+
+// The key that wakes this player's connection when there's something to send.
+pub fn Player.output_key(self) -> tasks.Notify { output_added.derive_from_text("{@park} {@name}") }
+
+// If `is_last` is set, the connection ends once `text` has been sent.
+pub data Outbox { text: Text = "", is_last: Bool = false }
+
+pub shared port Shared = SharedState<State>
+
+// A park exists for as long as it has members, and each member has an outbox.
+pub type State { parks: Table<Name, Park> = Table(), outboxes: Table<Player, Outbox> = Table() }
+
+fn State.visit_tables(edit self, edit visitor: Visitor) {
+  @parks.visit(edit visitor)
+  @outboxes.visit(edit visitor)
+}
+
+pub fn new() -> SharedState<State> { shared_state.new(State {}, State.visit_tables) }
+
+pub fn State.tell(edit self, edit tx: Tx, player: Player, text: Str) {
+  edit outbox = @outboxes.at_to_edit(player)
+  if outbox.is_last { return }
+  outbox.is_last = outbox.text.size + text.size > max_outbox_size
+  outbox.text.add(if outbox.is_last { "You fell too far behind. Goodbye.\n" } else { text })
+  tx.wake_all(player.output_key())
+}
+
+fn State.deliver(edit self, edit tx: Tx, park: Name, mail: [Letter]) {
+  for letter in mail {
+    @tell(edit tx, Player { park, name: letter.to }, letter.text)
+  }
+}
+
+pub fn State.has_output(self, player: Player) -> Bool { @outboxes.at(player).text != "" }
+
+pub fn State.take_outbox(edit self, player: Player) -> Outbox {
+  replace(edit @outboxes.at_to_edit(player), Outbox {})
+}
+
+pub fn State.join(edit self, edit tx: Tx, player: Player) {
+  var mail = List<Letter>()
+  @parks.get_or_insert(player.park, Park.new()).join(player.name, edit mail)
+  @outboxes.put(player, Outbox {})
+  @deliver(edit tx, player.park, mail)
+}
+
+pub fn State.leave(edit self, edit tx: Tx, player: Player) {
+  var mail = List<Letter>()
+  edit park = @parks.at_to_edit(player.park)
+  park.leave(player.name, edit mail)
+  if park.members.is_empty() { @parks.remove(player.park) }
+  @outboxes.remove(player)
+  @deliver(edit tx, player.park, mail)
+}
