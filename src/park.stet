@@ -1,34 +1,171 @@
-// One taxi park: the players who have gathered there. Its methods add to `mail` what each player
-// should be told.
+// One taxi park: the players who have gathered there, their game and its clock. Its methods add to
+// `mail` what each player should be told.
 import ./command { Name }
-import ./game { max_players }
+import ./game { Game, Move, PlayerCount, max_players, min_players }
+import ./narration
 
 pub data Letter { to: Name, text: Text }
 
-pub type Park { pub readonly members: List<Name> = [] }
+// `pause` follows each round. Moves are refused during it, so that one that comes late, or twice,
+// isn't taken for a move in the next round.
+pub data Schedule { rounds: Int, round_time: Duration, pause: Duration }
+
+// In a game, `names` has each bay's conductor, including any who have left since it began.
+type Sitting {
+  game: Game,
+  names: List<Text>,
+  schedule: Schedule,
+  phase: Phase,
+  phase_ends: MonotonicTime,
+}
+
+type Phase = calling | pausing
+
+pub type Park { pub readonly members: List<Name> = [], sitting: Sitting? = none }
   claim @members.size <= max_players
 
-pub type JoinRefusal = name_taken | park_full
+pub type Refusal =
+  | name_taken
+  | park_full
+  | game_under_way
+  | too_few_players
+  | no_game
+  | between_rounds
+  | bad_move(game.Refusal)
 
-pub table JoinRefusal.explanation(self) -> Str {
-  :name_taken => "someone in that park has that name"
-  :park_full  => "that park is full. Try another, with join NAME PARK"
+pub fn Refusal.explanation(self) -> Text {
+  match self {
+    :name_taken => "someone in that park has that name"
+    :park_full => "that park is full. Try another, with join NAME PARK"
+    :game_under_way => "a game is under way in that park. Another is join NAME PARK"
+    :too_few_players => "a game needs at least {min_players} conductors"
+    :no_game => "no game has started"
+    :between_rounds => "that round is over. Wait for the next"
+    :bad_move(:on_the_road) => "you're on the road"
+    :bad_move(:already_moved) => "you've made your move for this round"
+    :bad_move(:too_hoarse(voice)) => "you have only {voice} voice left"
+  }
 }
 
 pub fn Park.new() -> Park { Park {} }
 
-fn Park.announce(self, text: Str, edit mail: List<Letter>) {
-  for member in @members { mail.push(Letter { to: member, text }) }
+fn announce(members: [Name], text: Str, edit mail: List<Letter>) {
+  for member in members { mail.push(Letter { to: member, text }) }
 }
 
-pub fn Park.join(edit self, name: Name, edit mail: List<Letter>) fails JoinRefusal {
-  if @members.has(name) { fail JoinRefusal.name_taken }
-  if @members.size >= max_players { fail JoinRefusal.park_full }
+fn Park.describe_lobby(self) -> Text {
+  missing = min_players - @members.size
+  next = if missing > 0 { "Waiting for {missing} more." } else { "Anyone may type start." }
+  "Here: {@members.join(", ")}. {next}\n"
+}
+
+pub fn Park.join(edit self, name: Name, edit mail: List<Letter>) fails Refusal {
+  if @sitting is not none { fail Refusal.game_under_way }
+  if @members.has(name) { fail Refusal.name_taken }
+  if @members.size >= max_players { fail Refusal.park_full }
   @members.push(name)
-  @announce("{name} pulls in. Here: {@members.join(", ")}.\n", edit mail)
+  announce(@members, "{name} pulls in. {@describe_lobby()}", edit mail)
 }
 
+// Their bus stays in the game, with a silent conductor whom no round waits for.
 pub fn Park.leave(edit self, name: Name, edit mail: List<Letter>) {
   @members.retain(member => member != name)
-  @announce("{name} has gone home.\n", edit mail)
+  announce(@members, "{name} has gone home.\n", edit mail)
+}
+
+// The first round opens at the next call of `advance`.
+pub fn Park.start(edit self, schedule: Schedule, seed: Int, now: MonotonicTime) fails Refusal {
+  if @sitting is not none { fail Refusal.game_under_way }
+  players = PlayerCount.of(@members.size) else fail Refusal.too_few_players
+  @sitting = Sitting {
+    game: Game.new(players, schedule.rounds, seed),
+    names: @members.map(member => Text(member)),
+    schedule,
+    phase: :pausing,
+    phase_ends: now,
+  }
+}
+
+fn Sitting.bay_of(self, member: Name) -> Size {
+  @names.find(member) else panic("nobody joins a park during its game")
+}
+
+fn Sitting.awaited(self, members: [Name]) -> List<Name> {
+  members.filter(member => @game.is_awaited(@bay_of(member)))
+}
+
+// The others are told that a move was made, but not even whether it was a call or a rest.
+pub fn Park.submit(edit self, name: Name, move: Move, edit mail: List<Letter>) fails Refusal {
+  edit sitting = @sitting else fail Refusal.no_game
+  if sitting.phase is :pausing { fail Refusal.between_rounds }
+  if sitting.game.submit(sitting.bay_of(name), move) is some(reason) {
+    fail Refusal.bad_move(reason)
+  }
+
+  awaited = sitting.awaited(@members)
+  waiting = if awaited.is_empty() { "" } else { " Waiting for {awaited.join(", ")}." }
+  announce(@members, "{name} is ready.{waiting}\n", edit mail)
+}
+
+// What this member sees as a round opens, or on asking to look.
+fn Sitting.view(self, member: Name, now: MonotonicTime) -> Text {
+  if @phase is :pausing { return "The round is over. Wait a moment.\n" }
+  bay = @bay_of(member)
+  seconds = max((@phase_ends - now).ms(), 0).ceil_div(1000)
+  prompt = if @game.is_awaited(bay) {
+    "Your move, {member}, within {seconds}s: call DESTINATION FARE LOUDNESS, or rest."
+  } else if @game.buses[bay].is_on_road {
+    "You're on the road."
+  } else {
+    "You've made your move."
+  }
+
+  "{narration.describe_round(@game, @names)}{prompt}\n"
+}
+
+pub fn Park.view(self, member: Name, now: MonotonicTime) -> Text {
+  if @sitting is some(sitting) { sitting.view(member, now) } else { @describe_lobby() }
+}
+
+// Whether `advance` has anything to do.
+pub fn Park.is_due(self, now: MonotonicTime) -> Bool {
+  sitting = @sitting else return false
+  now >= sitting.phase_ends or (sitting.phase is :calling and sitting.awaited(@members).is_empty())
+}
+
+// Plays a round whose moves are in or whose time is up, and opens the next after the pause. Call it
+// after every change, and as time passes.
+pub fn Park.advance(edit self, now: MonotonicTime, edit mail: List<Letter>) {
+  while @is_due(now) {
+    edit sitting = @sitting else panic("only a game can be due")
+    match sitting.phase {
+      :calling => announce(@members, sitting.close_round(now), edit mail)
+      :pausing if sitting.game.is_over() => {
+        announce(@members, sitting.finish(), edit mail)
+        @sitting = none
+        announce(@members, "\n{@describe_lobby()}", edit mail)
+      }
+      :pausing => {
+        sitting.phase = :calling
+        sitting.phase_ends = now + sitting.schedule.round_time
+        for member in @members {
+          mail.push(Letter { to: member, text: sitting.view(member, now) })
+        }
+      }
+    }
+  }
+}
+
+fn Sitting.close_round(edit self, now: MonotonicTime) -> Text {
+  heading = "\n--- What happened in round {@game.round} ---\n"
+  @phase = :pausing
+  @phase_ends = now + @schedule.pause
+  heading + narration.describe_events(@game.play_round(), @names)
+}
+
+fn Sitting.finish(edit self) -> Text {
+  events = @game.finish_trips()
+  heading = if events.is_empty() { "" } else { "\n--- The last trips ---\n" }
+  result = narration.describe_result(@game.buses.map(bus => bus.takings), @names)
+  heading + narration.describe_events(events, @names) + result
 }

@@ -1,0 +1,85 @@
+import tasks
+import ./calls { Call }
+
+const schedule = Schedule { rounds: 2, round_time: 45s, pause: 2s }
+const shout: Move = :call(Call { destination: :mukono, fare: 9, loudness: 3 })
+
+fn park_of(names: [Name]) -> Park {
+  var park = Park.new(), mail = List<Letter>()
+  for name in names {
+    park.join(name, edit mail) catch _ { panic("{name} couldn't join") }
+  }
+
+  park
+}
+
+// Lets time pass, and returns what ann is told.
+fn Park.after(edit self, time: Duration) -> Text {
+  _ = tasks.sleep(time)
+  var mail = List<Letter>()
+  @advance(Clock.monotonic(), edit mail)
+  mail.filter(letter => letter.to == "ann").map(letter => letter.text).join("")
+}
+
+fn Park.play(edit self, name: Name, move: Move) -> List<Letter> {
+  var mail = List<Letter>()
+  @submit(name, move, edit mail)
+  mail
+}
+
+fn park_in_play() -> Park {
+  var park = park_of(["ann", "bob", "cy"])
+  park.start(schedule, 1, Clock.monotonic())
+  expect park.after(0s).contains("Your move, ann, within 45s")
+  park
+}
+
+test "a game needs three, and can't be joined or started again once it's under way" {
+  var pair = park_of(["ann", "bob"]), park = park_in_play(), mail = List<Letter>()
+  expect pair.start(schedule, 1, Clock.monotonic()) fails :too_few_players
+  expect pair.play("ann", :rest) fails :no_game
+  expect park.start(schedule, 1, Clock.monotonic()) fails :game_under_way
+  expect park.join("di", edit mail) fails :game_under_way
+}
+
+test "a round is played as soon as the last move is in" {
+  var park = park_in_play()
+  for name in [Name("ann"), "bob"] { _ = park.play(name, shout) }
+  expect park.after(0s) == ""
+  _ = park.play("cy", :rest)
+  expect park.after(0s).contains("bob calls mukono for 9 at loudness 3")
+}
+
+test "a round is played without the quiet ones when its time is up, and a late move is refused" {
+  var park = park_in_play()
+  _ = park.play("ann", shout)
+  expect park.after(44s) == ""
+  expect park.after(1s).contains("bob is silent.")
+  expect park.play("bob", shout) fails :between_rounds
+  expect park.after(1s) == ""
+  expect park.after(1s).contains("=== Round 2 of 2 ===")
+}
+
+test "no round waits for a player who has gone, but a call that they made stands" {
+  var park = park_in_play(), mail = List<Letter>()
+  for name in [Name("ann"), "bob"] { _ = park.play(name, shout) }
+  for name in [Name("bob"), "cy"] { park.leave(name, edit mail) }
+  expect park.after(0s).contains("bob calls mukono")
+}
+
+test "after the last round, those who are still there can play again" {
+  var park = park_in_play()
+  for time in [45s, 2s, 45s] { expect not park.after(time).contains("The park closes") }
+  expect park.after(2s).ends_with("share the win.\n\nHere: ann, bob, cy. Anyone may type start.\n")
+  park.start(schedule, 2, Clock.monotonic())
+  expect park.after(0s).contains("=== Round 1 of 2 ===")
+}
+
+test "nothing that anyone sees depends on a secret move" (secret: Move, reply: Move) {
+  var park = park_in_play(), other = park_in_play()
+  expect park.play("ann", secret) == other.play("ann", :rest)
+  expect park.play("bob", reply) == other.play("bob", reply)
+  for name in park.members {
+    expect park.view(name, Clock.monotonic()) == other.view(name, Clock.monotonic())
+  }
+}
