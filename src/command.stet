@@ -1,4 +1,7 @@
 // Reads the lines that players type.
+import ./calls { Call, Fare, Loudness, max_fare, max_loudness }
+import ./game { Move }
+import ./routes { Stop }
 
 pub const max_name_size = 12
 pub const default_park = "old"
@@ -10,14 +13,19 @@ fn is_name(text: Str) -> Bool {
   1 <= text.size <= max_name_size and text.bytes.all(byte => byte is 'a'..='z' | '0'..='9')
 }
 
-pub type Command = map | quit | join(name: Name, park: Name)
+pub type Command = map | quit | join(name: Name, park: Name) | in_park(ParkCommand)
+pub type ParkCommand = start | look | move(Move)
 
-pub type BadLine = not_a_command | bad_join
+pub type BadLine = not_a_command | bad_join | bad_call | bad_stop | bad_fare | bad_loudness
 
 pub fn BadLine.explanation(self) -> Text {
   match self {
     :not_a_command => "that isn't a command. Try help"
     :bad_join => "type join NAME or join NAME PARK, each of 1 to {max_name_size} letters or digits"
+    :bad_call => "type call DESTINATION FARE LOUDNESS, as in call mukono 4 5"
+    :bad_stop => "the destinations are {Stop.all.map(stop => stop.name).join(", ")}"
+    :bad_fare => "a fare is from 1 to {max_fare}"
+    :bad_loudness => "a loudness is from 1 to {max_loudness}"
   }
 }
 
@@ -30,8 +38,22 @@ pub fn parse_command(line: [u8]) -> Command fails BadLine {
     ["join", name] => :join(parse_name(name), default_park)
     ["join", name, park] => :join(parse_name(name), parse_name(park))
     ["join", ..] => fail BadLine.bad_join
+    ["start"] => :in_park(:start)
+    ["look"] => :in_park(:look)
+    ["rest"] => :in_park(:move(:rest))
+    ["call", stop, fare, loudness] => :in_park(:move(:call(parse_call(stop, fare, loudness))))
+    ["call", ..] => fail BadLine.bad_call
     else => fail BadLine.not_a_command
   }
 }
 
 fn parse_name(word: Str) -> Name fails BadLine { Name.of(word) else fail BadLine.bad_join }
+
+fn parse_call(stop: Str, fare: Str, loudness: Str) -> Call fails BadLine {
+  Call {
+    destination: Stop.from_name(stop) else fail BadLine.bad_stop,
+    fare: Fare.of(fare.to_int() else fail BadLine.bad_fare) else fail BadLine.bad_fare,
+    loudness: Loudness.of(loudness.to_int() else fail BadLine.bad_loudness)
+      else fail BadLine.bad_loudness,
+  }
+}

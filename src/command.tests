@@ -13,3 +13,16 @@ test "a name is short, and has only letters and digits" {
 test "any bytes are either a command or explained" (line: [u8]) {
   _ = parse_command(line) catch e { expect not e.explanation().is_empty() }
 }
+
+test "every call can be typed" (call: Call) {
+  line = "call {call.destination.name} {call.fare} {call.loudness}"
+  expect parse_command(line) == :in_park(:move(:call(call)))
+}
+
+test "a bad call says which part is wrong" {
+  number = each("0", "10", "-1", "2.5", "loud", "99999999999999999999")
+  expect parse_command("call mukono {number} 3") fails :bad_fare
+  expect parse_command("call mukono 3 {number}") fails :bad_loudness
+  expect parse_command("call nairobi 3 3") fails :bad_stop
+  expect parse_command("call mukono 3") fails :bad_call
+}

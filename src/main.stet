@@ -4,17 +4,27 @@ import cli
 import net
 import tasks
 import server/listener
+import ./park { Schedule }
 import ./state { Shared }
 import ./talk
 
+type RoundCount = Int where it >= 1
+type RoundTime = Duration where it > 0s
+type Pause = Duration where it >= 0s
+
 data Options is cli.Cli {
-  listen: net.Address,  // where players connect
+  listen: net.Address,          // where players connect
+  rounds: RoundCount = 15,      // how many rounds a game has
+  round_time: RoundTime = 45s,  // how long conductors have to make a move
+  pause: Pause = 2s,            // the gap between rounds
+  seed: Int?,                   // gives every game the same passengers
 }
 
 // The exit code is 2 for a bad option, and 1 for any other failure.
 fn main() {
-  Options { listen: address } = cli.read<Options>("leaving-when-full")
-  with Shared = state.new() {
+  Options { listen: address, rounds, round_time, pause, seed } =
+    cli.read<Options>("leaving-when-full")
+  with Shared = state.new(Schedule { rounds, round_time, pause }, seed) {
     has_listened = listener.serve(
       address.host,
       address.port,
@@ -22,6 +32,7 @@ fn main() {
       port => Console.line("listening on {address.line_with_port(port)}"),
       connection => talk.handle_connection(edit connection),
       talk.send_goodbye,
+      background: state.run_clock,
     )
     if not has_listened { tasks.quit(1) }
   }

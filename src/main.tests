@@ -1,11 +1,15 @@
 // These tests run the real main on a simulated network and clock.
 import tasks
-import server/scenarios { checkpoint, close, send_sigterm, write_bytes }
+import server/scenarios { checkpoint, close, send_sigterm, wait, write_bytes }
 
 with scenarios
 
 fn with_server(scenario: fn()) {
-  scenarios.run(main, settings: ["--listen", "127.0.0.1:8090"], scenario)
+  scenarios.run(
+    main,
+    settings: ["--listen", "127.0.0.1:8090", "--rounds", "3", "--seed", "7"],
+    scenario,
+  )
 }
 
 // Sends text on the named connection, which stays open, and returns what arrives soon afterward.
@@ -66,6 +70,93 @@ test "of seven who join at once, six get in" {
     replies = simulate(only: [], () => tasks.map_index(7, i => send("client-{i}", "join p{i}\n")))
     expect replies.count(reply => reply.contains("pulls in")) == 6
     expect replies.count(reply => reply.contains("that park is full")) == 1
+  })
+}
+
+const names: List<Text> = ["ann", "bob", "cy"]
+
+// Starts a game of three in a park, on connections with names such as "old ann".
+fn start_game(park: Str) {
+  for name in names { _ = send("{park} {name}", "join {name} {park}\n") }
+  expect send("{park} cy", "start\n").contains("=== Round 1 of 3 ===")
+  for name in names { _ = receive("{park} {name}") }
+}
+
+fn outcome_in(text: Str) -> Text {
+  (_, rest) = text.cut_text("--- What happened")
+  (outcome, _) = (rest else panic("no round was played")).cut_text("\n===")
+  outcome
+}
+
+test "a game is played from the first call to the result" {
+  with_server(() => {
+    expect send("visitor", "rest\n").contains("Sorry: first type join NAME.")
+    start_game("old")
+    expect send("visitor", "join di\n").contains("a game is under way")
+    expect send("old ann", "call mukono 3 6\n") == "ann is ready. Waiting for bob, cy.\n"
+    expect send("old ann", "call ntinda 3 6\n") == "Sorry: you've made your move for this round.\n"
+    expect send("old bob", "call entebbe 3 6\n").starts_with("ann is ready.")
+    expect send("old cy", "rest\n").contains("ann calls mukono for 3 at loudness 6, heard by all")
+    wait(3s)
+    expect receive("old ann").contains("  ann               0     14  5/8 for mukono\n")
+    _ = send("old ann", "call mukono 2 4\n")
+    wait(2m)
+
+    // Five riders pay 3 coins, and the three who filled the bus pay 2.
+    story = receive("old cy")
+    expect story.contains("FULL! ann leaves for mukono.")
+    expect story.contains("--- The last trips ---")
+    expect story.contains("  1. ann, 21 coins\n  2. bob, 0 coins\n  2. cy, 0 coins\nann wins.\n")
+  })
+}
+
+test "calls that arrive at once, in any order, board the same passengers" {
+  with_server(() => {
+    calls = ["call mukono 3 5\n", "call mukono 3 5\n", "call ntinda 3 5\n"]
+    start_game("old")
+    for bay, name in names { _ = send("old {name}", calls[bay]) }
+    expected = outcome_in(receive("old ann"))
+
+    start_game("new")
+    replies = simulate(only: [], () => tasks.map_index(3, i => send("new {names[i]}", calls[i])))
+    for bay, reply in replies {
+      expect outcome_in(reply + receive("new {names[bay]}")) == expected
+    }
+  })
+}
+
+test "the last caller's repeated call isn't taken for the next round" {
+  with_server(() => {
+    start_game("old")
+    for name in ["ann", "bob"] { _ = send("old {name}", "rest\n") }
+    reply = send("old cy", "call nakawa 9 9\ncall nakawa 9 9\n")
+    expect reply.ends_with("Sorry: that round is over. Wait for the next.\n")
+    wait(3s)
+    expect send("old cy", "look\n").ends_with("call DESTINATION FARE LOUDNESS, or rest.\n")
+  })
+}
+
+test "a round waits 45 seconds for a quiet player, and not at all for one who hangs up" {
+  with_server(() => {
+    start_game("old")
+    for name in ["ann", "bob"] { _ = send("old {name}", "rest\n") }
+    wait(40s)
+    expect not receive("old ann").contains("What happened")
+    wait(7s)
+    expect receive("old ann").contains("What happened in round 1")
+
+    for name in ["ann", "bob"] { _ = send("old {name}", "rest\n") }
+    close("old cy")
+    expect receive("old ann").contains("What happened in round 2")
+  })
+}
+
+test "a park that everyone leaves in the middle of a game is free again" {
+  with_server(() => {
+    start_game("old")
+    for name in names { close("old {name}") }
+    wait(1m)
+    expect send("di", "join di\n").contains("Here: di. Waiting for 2 more.")
   })
 }
 

@@ -2,10 +2,11 @@
 // a draft, so if it fails or panics, the state stays as it was and the other players carry on.
 import shared_state { SharedState, Table, Tx, Visitor }
 import tasks
-import ./command { Name }
-import ./park { Letter, Park }
+import ./command { Name, ParkCommand }
+import ./park { Letter, Park, Schedule }
 
 const max_outbox_size = 64 << 10  // A player who falls further behind than this is disconnected.
+const clock_tick = 250ms
 const output_added = tasks.Notify.new()
 
 pub data Player { park: Name, name: Name }
@@ -19,14 +20,21 @@ pub data Outbox { text: Text = "", is_last: Bool = false }
 pub shared port Shared = SharedState<State>
 
 // A park exists for as long as it has members, and each member has an outbox.
-pub type State { parks: Table<Name, Park> = Table(), outboxes: Table<Player, Outbox> = Table() }
+pub type State {
+  schedule: Schedule,
+  seed: Int?,  // If it's set, every game gets the same passengers.
+  parks: Table<Name, Park> = Table(),
+  outboxes: Table<Player, Outbox> = Table(),
+}
 
 fn State.visit_tables(edit self, edit visitor: Visitor) {
   @parks.visit(edit visitor)
   @outboxes.visit(edit visitor)
 }
 
-pub fn new() -> SharedState<State> { shared_state.new(State {}, State.visit_tables) }
+pub fn new(schedule: Schedule, seed: Int?) -> SharedState<State> {
+  shared_state.new(State { schedule, seed }, State.visit_tables)
+}
 
 pub fn State.tell(edit self, edit tx: Tx, player: Player, text: Str) {
   edit outbox = @outboxes.at_to_edit(player)
@@ -62,4 +70,43 @@ pub fn State.leave(edit self, edit tx: Tx, player: Player) {
   if park.members.is_empty() { @parks.remove(player.park) }
   @outboxes.remove(player)
   @deliver(edit tx, player.park, mail)
+  @advance(edit tx, player.park)
+}
+
+pub fn State.run(edit self, edit tx: Tx, player: Player, command: ParkCommand) {
+  var mail = List<Letter>()
+  edit park = @parks.at_to_edit(player.park)
+  now = Clock.monotonic()
+  match command {
+    :start => park.start(@schedule, @seed else Random.below(Int.max_value()), now)
+    :look => mail.push(Letter { to: player.name, text: park.view(player.name, now) })
+    :move(move) => park.submit(player.name, move, edit mail)
+  }
+
+  @deliver(edit tx, player.park, mail)
+  @advance(edit tx, player.park)
+}
+
+// Does nothing if everyone has left that park.
+fn State.advance(edit self, edit tx: Tx, park_name: Name) {
+  var mail = List<Letter>()
+  edit park = @parks.get_to_edit(park_name) else return
+  park.advance(Clock.monotonic(), edit mail)
+  @deliver(edit tx, park_name, mail)
+}
+
+// Ends rounds and pauses as their time runs out, until it's canceled.
+pub fn run_clock() {
+  while tasks.sleep(clock_tick) is :woke {
+    now = Clock.monotonic()
+    due = shared_state.read(Shared, state => state.parks.keys_where((_, park) => park.is_due(now)))
+    for park_name in due {
+      // A bug in one park's game mustn't stop the others.
+      tasks.isolated(() => {
+        shared_state.change(Shared, (state, tx) => state.advance(edit tx, park_name))
+      }) catch why {
+        Log.line("the clock failed in park {park_name}: {why}")
+      }
+    }
+  }
 }

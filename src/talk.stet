@@ -57,6 +57,7 @@ fn serve_visitor(edit connection: listener.Connection) -> Membership? {
         connection.send("Goodbye.\n")
         return none
       }
+      :in_park(_) => connection.send(sorry("first type join NAME"))
       :join(name, park) => {
         player = Player { park, name }
         shared_state.change(Shared, (state, tx) => state.join(edit tx, player)) catch e {
@@ -93,6 +94,11 @@ fn serve_player(edit connection: listener.Connection, player: Player) {
       :map => tell(player, routes.describe_routes())
       :quit => return connection.send("Goodbye.\n")
       :join(_, _) => tell(player, sorry("you're already in a park"))
+      :in_park(action) => {
+        shared_state.change(Shared, (state, tx) => state.run(edit tx, player, action)) catch e {
+          tell(player, sorry(e.explanation()))
+        }
+      }
     }
   }
 }
