@@ -13,7 +13,7 @@ fn is_name(text: Str) -> Bool {
   1 <= text.size <= max_name_size and text.bytes.all(byte => byte is 'a'..='z' | '0'..='9')
 }
 
-pub type Command = map | quit | join(name: Name, park: Name) | in_park(ParkCommand)
+pub type Command = help | map | quit | join(name: Name, park: Name) | in_park(ParkCommand)
 pub type ParkCommand = start | look | move(Move)
 
 pub type BadLine = not_a_command | bad_join | bad_call | bad_stop | bad_fare | bad_loudness
@@ -33,6 +33,7 @@ pub fn BadLine.explanation(self) -> Text {
 pub fn parse_command(line: [u8]) -> Command fails BadLine {
   text = line.utf8_lossy().lower_ascii()
   match text.words().list() {
+    ["help"] => :help
     ["map"] => :map
     ["quit"] => :quit
     ["join", name] => :join(parse_name(name), default_park)

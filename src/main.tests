@@ -27,6 +27,17 @@ test "a visitor is greeted, and can read the map" {
   })
 }
 
+test "help is there before and after joining, and fits a terminal" {
+  with_server(() => {
+    _ = receive("ann")
+    help = send("ann", "help\n")
+    expect help.contains("call DESTINATION FARE LOUDNESS") and help.ends_with("\n")
+    expect help.lines().all(line => line.size <= 80)
+    _ = send("ann", "join ann\n")
+    expect send("ann", "help\n") == help
+  })
+}
+
 test "a visitor who speaks some other protocol is shown out" {
   with_server(() => {
     reply = write_bytes("mailer", "EHLO example.com\nmap\n", 1s)

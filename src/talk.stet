@@ -4,6 +4,7 @@ import shared_state
 import tasks
 import server/listener
 import ./command { parse_command }
+import ./help
 import ./routes
 import ./state { Player, Shared }
 
@@ -52,6 +53,7 @@ fn serve_visitor(edit connection: listener.Connection) -> Membership? {
     }
 
     match command {
+      :help => connection.send(help.rules())
       :map => connection.send(routes.describe_routes())
       :quit => {
         connection.send("Goodbye.\n")
@@ -91,6 +93,7 @@ fn serve_player(edit connection: listener.Connection, player: Player) {
     }
 
     match command {
+      :help => tell(player, help.rules())
       :map => tell(player, routes.describe_routes())
       :quit => return connection.send("Goodbye.\n")
       :join(_, _) => tell(player, sorry("you're already in a park"))

@@ -1,0 +1,33 @@
+// What `help` prints.
+import ./bus { seats }
+import ./calls { max_fare, max_loudness }
+import ./command { default_park }
+import ./game { full_voice, max_players, min_players, voice_regained }
+import ./passengers { fare_weight, max_patience, min_patience }
+
+pub fn rules() -> Text {
+  """
+    You're the conductor of a minibus with {seats} seats, which leaves only when it's
+    full. Riders pay at their stops, and whoever earns the most coins wins.
+
+      join NAME [PARK]                 pull into a park ("{default_park}" unless you name one)
+      start                            begin, once {min_players} to {max_players} are there
+      call DESTINATION FARE LOUDNESS   your secret move, as in: call mukono 4 5
+      rest                             stay silent for this round
+      look, map, help, quit
+
+    A fare is 1 to {max_fare}, and a loudness 1 to {max_loudness}. A move can't be taken back.
+
+    VOICE     You start with {full_voice}, and a call costs its loudness. In a round when
+              you don't call, you get {voice_regained} back.
+    THE DIN   Your call's reach is its loudness, less half of your rivals' average.
+              A reach of 1 is heard at the front, 2 in the middle and 3 at the back.
+    BOARDING  Of the buses that she hears, can pay for and that go by her stop, a
+              passenger takes the best by: reach - {fare_weight} x fare - empty seats.
+    PATIENCE  She climbs off if you haven't left {min_patience} to {max_patience} rounds later, or if you
+              call a route that misses her stop.
+    THE ROAD  A bus makes one stop each round, so a far destination offers more
+              passengers but keeps you away for longer.
+
+    """
+}
