@@ -171,6 +171,31 @@ test "a park that everyone leaves in the middle of a game is free again" {
   })
 }
 
+test "a player who stops reading is dropped, and the others finish their game" {
+  set_time_limit(120s)
+  schedule = ["--rounds", "200", "--round-time", "1s", "--pause", "0s"]
+  scenarios.run(main, settings: ["--listen", "127.0.0.1:8090"] + schedule, () => {
+    for name in names { _ = send(name, "join {name}\n") }
+    var story = send("ann", "start\n")
+    for _ in 0..25 {
+      wait(10s)
+      story.add(receive("ann"))
+      _ = receive("bob")
+    }
+
+    expect story.contains("cy has gone home.") and story.contains("The park closes")
+    expect not story.contains("bob has gone home.")
+  })
+}
+
+test "a line that's too long ends the connection, and frees the name" {
+  with_server(() => {
+    _ = send("ann", "join ann\n")
+    expect send("ann", "x".repeat(300) + "\n") == "Sorry: that line is too long.\n"
+    expect send("other", "join ann\n").contains("ann pulls in.")
+  })
+}
+
 test "a shutdown doesn't wait for an idle client" {
   with_server(() => {
     _ = send("ann", "join ann\n")

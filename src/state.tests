@@ -1,0 +1,22 @@
+const ann = Player { park: "old", name: "ann" }
+
+fn state_with_ann() -> State {
+  var state = State { schedule: Schedule { rounds: 3, round_time: 45s, pause: 2s }, seed: 1 }
+  var tx = Tx.for_test()
+  state.join(edit tx, ann) catch _ { panic("ann couldn't join") }
+  state
+}
+
+test "an outbox stops growing when its player falls too far behind" {
+  var state = state_with_ann(), tx = Tx.for_test()
+  for _ in 0..100 { state.tell(edit tx, ann, "x".repeat(1000)) }
+  outbox = state.take_outbox(ann)
+  expect outbox.is_last and outbox.text.size < 66_000
+  expect outbox.text.ends_with("xYou fell too far behind. Goodbye.\n")
+}
+
+test "nothing is kept of a park once its last player has left" {
+  var state = state_with_ann(), tx = Tx.for_test()
+  state.leave(edit tx, ann)
+  expect state.parks.is_empty() and state.outboxes.is_empty()
+}
