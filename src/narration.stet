@@ -98,6 +98,7 @@ pub fn describe_result(takings: [Int], names: [Text]) -> Text {
     if place == 1 { winners.push(names[bay]) }
   }
 
-  verdict = if winners.size == 1 { "wins" } else { "share the win" }
-  "{text}{winners.join(" and ")} {verdict}.\n"
+  last = winners.pop() else panic("someone comes first")
+  if winners.is_empty() { return "{text}{last} wins.\n" }
+  "{text}{winners.join(", ")} and {last} share the win.\n"
 }

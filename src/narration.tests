@@ -28,6 +28,7 @@ test "the board counts everyone in the crowd" (seed: Int) {
 test "conductors with equal takings share a place" {
   expect describe_result([8, 40, 8], names)
     .ends_with("  1. bob, 40 coins\n  2. ann, 8 coins\n  2. cy, 8 coins\nbob wins.\n")
+  expect describe_result([8, 8, 8], names).ends_with("ann, bob and cy share the win.\n")
   expect describe_result([40, 8, 40], names)
     .ends_with("  3. bob, 8 coins\nann and cy share the win.\n")
 }

@@ -28,6 +28,7 @@ pub type Refusal =
   | name_taken
   | park_full
   | game_under_way
+  | already_started
   | too_few_players
   | no_game
   | between_rounds
@@ -37,7 +38,8 @@ pub fn Refusal.explanation(self) -> Text {
   match self {
     :name_taken => "someone in that park has that name"
     :park_full => "that park is full. Try another, with join NAME PARK"
-    :game_under_way => "a game is under way in that park. Another is join NAME PARK"
+    :game_under_way => "a game is under way in that park. Try another, with join NAME PARK"
+    :already_started => "the game has already started"
     :too_few_players => "a game needs at least {min_players} conductors"
     :no_game => "no game has started"
     :between_rounds => "that round is over. Wait for the next"
@@ -75,7 +77,7 @@ pub fn Park.leave(edit self, name: Name, edit mail: List<Letter>) {
 
 // The first round opens at the next call of `advance`.
 pub fn Park.start(edit self, schedule: Schedule, seed: Int, now: MonotonicTime) fails Refusal {
-  if @sitting is not none { fail Refusal.game_under_way }
+  if @sitting is not none { fail Refusal.already_started }
   players = PlayerCount.of(@members.size) else fail Refusal.too_few_players
   @sitting = Sitting {
     game: Game.new(players, schedule.rounds, seed),

@@ -38,7 +38,7 @@ test "a game needs three, and can't be joined or started again once it's under w
   var pair = park_of(["ann", "bob"]), park = park_in_play(), mail = List<Letter>()
   expect pair.start(schedule, 1, Clock.monotonic()) fails :too_few_players
   expect pair.play("ann", :rest) fails :no_game
-  expect park.start(schedule, 1, Clock.monotonic()) fails :game_under_way
+  expect park.start(schedule, 1, Clock.monotonic()) fails :already_started
   expect park.join("di", edit mail) fails :game_under_way
 }
 
