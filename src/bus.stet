@@ -17,6 +17,9 @@ pub type Bus {
 }
   claim @riders.size <= seats
 
+  // A bus that has just left is full.
+  claim if @is_on_road and @stops_made == 0 { @riders.size == seats }
+
   // Every rider's stop is still ahead of the bus, so nobody is carried past it or down the wrong
   // road.
   claim every rider in @riders {

@@ -107,11 +107,14 @@ pub fn moves_commute(game: Game, a: Size, a_move: Move, b: Size, b_move: Move) -
 }
 
 fn call_of(move: Move?) -> Call? {
+  claim if result is some(call) { move == :call(call) } else { move is none or move == :rest }
+
   if move is some(:call(call)) { call } else { none }
 }
 
 // Plays the moves that were noted, and opens the next round. A conductor who made none is silent.
-pub fn Game.play_round(edit self) -> List<Event> {
+// It uses no ports, so equal games play out alike.
+pub fn Game.play_round(edit self) -> List<Event> uses nothing {
   // Whoever is newly aboard a bus answered its conductor's call in this round.
   claim @buses.size == old @buses.size
   claim every bay, bus in @buses {
