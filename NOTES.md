@@ -4,6 +4,10 @@
 - The spec gives no map, no numbers and no ending. They are chosen here, and README.md lists them.
 - May a conductor change a secret call? Here the first call of a round is final. Otherwise it would
   matter whether the change reached the server before or after the last rival's call.
+- Which round does a late or repeated call belong to? Here it's refused during the pause between
+  rounds. After the pause, or with `--pause 0s`, it counts for the round that's then open.
+- Should a player who loses their connection get their bus back? Here they don't, since nothing
+  would show that it's the same player.
 
 ## Rules that must always hold
 1. A passenger boards only a bus whose call she heard and whose route includes her stop.
@@ -12,4 +16,24 @@
 4. Nobody learns my call before the round is played.
 5. A rider pays once, when she reaches her stop, and pays the fare that she boarded for.
 6. Nobody shouts with voice that they don't have.
-7. A player who goes quiet, hangs up or stops reading can't hold up the game.
+7. A player who goes quiet, hangs up or stops reading can't hold up a round past its time.
+
+## Other rules that a player would notice
+- Three passengers for each bus arrive in each round, and twice as many before the first. A third of
+  them are a party for one stop. Nearer stops are more popular.
+- A passenger can pay from 2 to 6 coins more than the number of stops that she rides.
+- Between buses that she likes equally, a passenger takes the first from a bay that's drawn for her
+  at random.
+- A passenger who is still standing after four rounds walks away. One who climbs off goes to the back
+  of the crowd, and that round is the first of her four.
+- A rider who is put off by a new destination can board a rival's bus in the same round.
+- A bus drives all the way to its destination, even if it's empty before then.
+- The others are told that you've moved, but not whether you called or rested.
+- Conductors with equal takings share a place.
+- Nobody can join a park during its game. Afterward, those who are still there can start another.
+- The bus of a player who leaves stays in the game and in the result, with a silent conductor. A call
+  that they had already made stands. A park is forgotten when its last player leaves.
+- Names of players and parks are 1 to 12 letters (a to z) or digits. Case never matters.
+- A connection is closed for a line of over 256 bytes, or for falling 64 KB behind or reading nothing
+  of what's waiting for a minute. Before joining, it's also closed for a line that's no command, or
+  after ten minutes of silence.
