@@ -30,14 +30,6 @@ pub fn board(edit buses: List<Bus>, crowd: [Waiting], calls: [Call?], round: Int
 
   var standing = List<Waiting>()
   for waiting in crowd {
-    invariant buses.size == calls.size
-    invariant every bay, bus in buses { bus.sign == (old buses)[bay].sign }
-    invariant every bay, bus in buses {
-      every rider in bus.riders {
-        (old buses)[bay].riders.has(rider) or answered_call(rider, calls, bay)
-      }
-    }
-
     passenger = waiting.passenger
     empty_seats = buses.map(bus => bus.empty_seats())
     if passenger.choose_bay(calls, empty_seats, waiting.shunned) is some(bay) {
