@@ -36,9 +36,9 @@ encryption, so anyone who can reach it can join a park that isn't playing.
   A move can't be taken back, and making none is a rest.
 - **Voice.** You start with 20, and a call costs its loudness. In each round that you don't call,
   you get 2 back, up to 20.
-- **The din.** A call's *reach* is its loudness less half of your rivals' average loudness, rounded
-  down, where a rival who is silent or away counts as 0. A reach of 1 is heard at the front of the
-  crowd, 2 in the middle and 3 at the back.
+- **The din.** A call's *reach* is its loudness less the din. The din is half of your rivals'
+  average loudness, rounded down, and a rival who is silent or away counts as 0. A reach of 1 is
+  heard at the front of the crowd, 2 in the middle and 3 at the back.
 - **Boarding.** Passengers choose one by one, longest standing first. Each considers the buses that
   she hears, that go by her stop, that she can pay for and that have room. She takes the best by
   `reach - 2 x fare - empty seats`, so a bus that's nearly full draws a crowd.
