@@ -83,7 +83,15 @@ pub fn Game.is_awaited(self, bay: Size) -> Bool {
 pub fn Game.submit(edit self, bay: Size, move: Move) -> Refusal? {
   require bay < @buses.size
   claim identical(self, Game { ..old self, moves: @moves })
-  claim if result is none { @moves[bay] == move } else { @moves == old @moves }
+
+  // A first move from the park is always accepted, unless it's a call with too little voice left.
+  claim (result is none)
+    == (not @buses[bay].is_on_road
+      and (old @moves)[bay] is none
+      and if move is :call(call) { call.loudness <= @voices[bay] })
+  claim every other, noted in @moves {
+    noted == if result is none and other == bay { some(move) } else { (old @moves)[other] }
+  }
 
   if @buses[bay].is_on_road { return :on_the_road }
   if @moves[bay] is not none { return :already_moved }
@@ -123,9 +131,14 @@ pub fn Game.play_round(edit self) -> List<Event> uses nothing {
     }
   }
 
-  // A call costs exactly its loudness.
+  // A call costs exactly its loudness. Everyone else gets 2 back, up to 20, even on the road.
   claim every bay, move in old @moves {
-    if move is some(:call(call)) { @voices[bay] == (old @voices)[bay] - call.loudness }
+    @voices[bay]
+      == if move is some(:call(call)) {
+        (old @voices)[bay] - call.loudness
+      } else {
+        min((old @voices)[bay] + 2, 20)
+      }
   }
 
   calls = @moves.map(call_of)

@@ -74,6 +74,16 @@ test "calls use up voice, and rest brings some back" {
   expect game.voices == [2, 20, 20]
 }
 
+test "a conductor gets voice back on the road too" {
+  var game = game_with(8, :mukono)
+  expect game.play([(0, call(:mukono, 5, 9))]).has(:departed(0, :mukono))
+  for voice in [13, 15, 17] {
+    expect game.buses[0].is_on_road
+    _ = game.play([])
+    expect game.voices == [voice, 20, 20]
+  }
+}
+
 test "the first move of a round is final" {
   var game = game_with(1, :kireka)
   expect game.submit(0, :rest) is none
