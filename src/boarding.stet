@@ -6,6 +6,14 @@ import ./passengers { Passenger, is_suited }
 // `shunned` is the bay of the bus that she last climbed off.
 pub data Waiting { passenger: Passenger, since_round: Int, shunned: Size? = none }
 
+// Whether nobody is ahead of someone who has stood for longer, as of this round.
+pub spec fn is_queue(crowd: [Waiting], round: Int) -> Bool {
+  every at, waiting in crowd {
+    waiting.since_round <= round
+      and every ahead in 0..at { crowd[ahead].since_round <= waiting.since_round }
+  }
+}
+
 // Whether this bay's call is one that she could take, and she's down for the fare that it named.
 pub spec fn answered_call(rider: Rider, calls: [Call?], bay: Int) -> Bool {
   is_suited(rider.passenger, calls, bay) and calls[bay] is some(call) and rider.fare == call.fare
@@ -22,6 +30,7 @@ pub spec fn signs_match(buses: [Bus], calls: [Call?]) -> Bool {
 pub fn board(edit buses: List<Bus>, crowd: [Waiting], calls: [Call?], round: Int) -> List<Waiting> {
   proved require signs_match(buses, calls)
   claim buses.size == old buses.size
+  claim if is_queue(crowd, round) { is_queue(result, round) }
   claim every bay, bus in buses {
     every rider in bus.riders {
       (old buses)[bay].riders.has(rider) or answered_call(rider, calls, bay)

@@ -3,7 +3,7 @@
 // A move is only noted when it arrives, in a field that no other module can read. Everything else
 // happens in `play_round`, which sees the moves by bay and not by when they came.
 import random
-import ./boarding { Waiting, answered_call, board, signs_match }
+import ./boarding { Waiting, answered_call, board, is_queue, signs_match }
 import ./bus { Arrival, Bus, Rider }
 import ./calls { Call, loudness_of, reach }
 import ./passengers { random_passenger, random_stop }
@@ -47,6 +47,9 @@ pub type Game {
   claim every bay, move in @moves {
     if move is some(:call(call)) { not @buses[bay].is_on_road and call.loudness <= @voices[bay] }
   }
+
+  // Whoever has stood longest chooses first, and nobody stands for a fifth round.
+  claim is_queue(@crowd, @round) and every waiting in @crowd { @round - waiting.since_round < 4 }
 
 pub fn Game.new(players: PlayerCount, last_round: Int, seed: Int) -> Game {
   var game = Game {
@@ -178,6 +181,7 @@ fn set_signs(
   proved require every bay, bus in buses { calls[bay] is none or not bus.is_on_road }
   claim nobody_boarded(old buses, buses)
   claim signs_match(buses, calls)
+  claim if is_queue(old crowd, round) { is_queue(crowd, round) }
 
   for bay, edit bus in buses {
     call = calls[bay] else continue
@@ -195,6 +199,7 @@ fn board_crowd(
   edit events: List<Event>,
 ) {
   proved require signs_match(buses, calls)
+  claim if is_queue(old crowd, round) { is_queue(crowd, round) }
 
   counts_before = buses.map(bus => bus.riders.size)
   crowd = board(edit buses, crowd, calls, round)
@@ -228,6 +233,7 @@ fn lose_impatient(
   edit events: List<Event>,
 ) {
   claim nobody_boarded(old buses, buses)
+  claim if is_queue(old crowd, round) { is_queue(crowd, round) }
 
   for bay, edit bus in buses {
     fed_up = bus.lose_impatient(round)
@@ -241,6 +247,14 @@ fn lose_impatient(
 }
 
 fn return_to_crowd(edit crowd: List<Waiting>, riders: [Rider], bay: Size, round: Int) {
+  // They go to the back, and this round is the first that they've stood.
+  claim crowd
+    == old crowd + riders.map(rider => Waiting {
+      passenger: rider.passenger,
+      since_round: round,
+      shunned: bay,
+    })
+
   for rider in riders {
     crowd.push(Waiting { passenger: rider.passenger, since_round: round, shunned: bay })
   }

@@ -65,6 +65,30 @@ test "a passenger whom nobody takes gives up after four rounds" {
   expect game.play([]).has(:gave_up(2))
 }
 
+// Three riders board ann's bus in round 1, and climb off in round 3: out of patience, or because
+// she calls the other road. Two others have stood since round 1, and can't use either route.
+fn game_after_climbing_off(last_move: Move) -> Game {
+  var game = game_with(5, :nakawa)
+  for edit waiting in game.crowd[3..] { waiting.passenger.stop = :entebbe }
+  _ = game.play([(0, call(:nakawa, 1, 3))])
+  _ = game.play([])
+  _ = game.play([(0, last_move)])
+  game
+}
+
+test "a rider who climbs off goes to the back of the crowd" {
+  game = game_after_climbing_off(each(Move.rest, call(:kibuye, 1, 3)))
+  expect game.crowd.map(waiting => waiting.passenger.id) == [-4, -5, -1, -2, -3]
+}
+
+test "the round in which a rider climbs off is the first of the four that she'll stand" {
+  var game = game_after_climbing_off(each(Move.rest, call(:kibuye, 1, 3)))
+  for still_standing in [3, 3, 0] {
+    _ = game.play([])
+    expect game.crowd.size == still_standing
+  }
+}
+
 test "calls use up voice, and rest brings some back" {
   var game = game_with(0, :kireka)
   for _ in 0..2 { _ = game.play([(0, call(:kireka, 3, 9))]) }
