@@ -87,6 +87,25 @@ pub fn Bus.leave_if_full(edit self) -> Stop? {
   @sign
 }
 
+// What a round does to a bus's place and takings.
+pub spec fn has_moved_on(before: Bus, after: Bus) -> Bool {
+  if not before.is_on_road {
+    return after.takings == before.takings
+      and after.stops_made == 0
+      and after.is_on_road == (after.riders.size == seats)
+  }
+
+  destination = before.sign else return false
+  stop = route(destination).get(before.stops_made) else return false
+  paying = before.riders.filter(rider => rider.passenger.stop == stop)
+  after.takings == before.takings + paying.sum(rider => rider.fare)
+    and after.riders == before.riders.filter(rider => rider.passenger.stop != stop)
+    and after.is_on_road == (stop != destination)
+    and if after.is_on_road {
+      after.sign == destination and after.stops_made == before.stops_made + 1
+    }
+}
+
 pub data Arrival { stop: Stop, rider_count: Size, fares: Int }
 
 // Drives to the next stop, where those who wanted it pay and get off. From its destination, the bus

@@ -4,7 +4,7 @@
 // happens in `play_round`, which sees the moves by bay and not by when they came.
 import random
 import ./boarding { Waiting, answered_call, board, is_queue, signs_match }
-import ./bus { Arrival, Bus, Rider }
+import ./bus { Arrival, Bus, Rider, has_moved_on }
 import ./calls { Call, loudness_of, reach }
 import ./passengers { random_passenger, random_stop }
 import ./routes { Stop }
@@ -134,6 +134,10 @@ pub fn Game.play_round(edit self) -> List<Event> uses nothing {
     }
   }
 
+  // A bus on the road is paid by just those who get off at its next stop. One in the park earns
+  // nothing, and leaves if it's full and not otherwise.
+  claim every bay, bus in @buses { has_moved_on((old @buses)[bay], bus) }
+
   // A call costs exactly its loudness. Everyone else gets 2 back, up to 20, even on the road.
   claim every bay, move in old @moves {
     @voices[bay]
@@ -170,6 +174,15 @@ spec fn nobody_boarded(before: [Bus], after: [Bus]) -> Bool {
   }
 }
 
+// Whether each bus is where it was with the same takings, and has the same riders if it has left.
+spec fn nothing_moved(before: [Bus], after: [Bus]) -> Bool {
+  after.size == before.size and every bay, bus in after {
+    bus.is_on_road == before[bay].is_on_road
+      and bus.takings == before[bay].takings
+      and if bus.is_on_road { bus == before[bay] }
+  }
+}
+
 fn set_signs(
   edit buses: List<Bus>,
   edit crowd: List<Waiting>,
@@ -181,6 +194,7 @@ fn set_signs(
   proved require every bay, bus in buses { calls[bay] is none or not bus.is_on_road }
   claim nobody_boarded(old buses, buses)
   claim signs_match(buses, calls)
+  claim nothing_moved(old buses, buses)
   claim if is_queue(old crowd, round) { is_queue(crowd, round) }
 
   for bay, edit bus in buses {
@@ -199,6 +213,7 @@ fn board_crowd(
   edit events: List<Event>,
 ) {
   proved require signs_match(buses, calls)
+  claim nothing_moved(old buses, buses)
   claim if is_queue(old crowd, round) { is_queue(crowd, round) }
 
   counts_before = buses.map(bus => bus.riders.size)
@@ -215,6 +230,7 @@ fn board_crowd(
 // Each bus on the road makes a stop, and each full one in the park sets off.
 fn move_buses(edit buses: List<Bus>, edit events: List<Event>) {
   claim nobody_boarded(old buses, buses)
+  claim every bay, bus in buses { has_moved_on((old buses)[bay], bus) }
 
   for bay, edit bus in buses {
     if bus.is_on_road {
@@ -233,6 +249,7 @@ fn lose_impatient(
   edit events: List<Event>,
 ) {
   claim nobody_boarded(old buses, buses)
+  claim nothing_moved(old buses, buses)
   claim if is_queue(old crowd, round) { is_queue(crowd, round) }
 
   for bay, edit bus in buses {
@@ -262,9 +279,27 @@ fn return_to_crowd(edit crowd: List<Waiting>, riders: [Rider], bay: Size, round:
 
 // After the last round, the buses that have left finish their trips.
 pub fn Game.finish_trips(edit self) -> List<Event> {
+  // Everyone who is on the road pays her fare, and nobody in a bus that never left does.
+  claim @buses.size == old @buses.size and every bay, bus in @buses {
+    before = (old @buses)[bay]
+    bus.takings
+      == before.takings + if before.is_on_road { before.riders.sum(rider => rider.fare) } else { 0 }
+  }
+
   var events = List<Event>()
   for bay, edit bus in @buses {
-    while bus.is_on_road { events.push(:arrived(bay, bus.drive())) }
+    spec before = bus
+    while bus.is_on_road {
+      invariant if before.is_on_road {
+        bus.takings + bus.riders.sum(rider => rider.fare)
+            == before.takings + before.riders.sum(rider => rider.fare)
+          and (bus.is_on_road or bus.riders.is_empty())
+      } else {
+        bus == before
+      }
+
+      events.push(:arrived(bay, bus.drive()))
+    }
   }
 
   events
