@@ -1,8 +1,10 @@
 // Random games, checked after each round against the rules as README.md words them.
 import random
+import ./boarding { Waiting }
 import ./bus { Rider }
 import ./calls { Call }
 import ./game { Event, Game, Move, PlayerCount }
+import ./plain_game { PlainBus, PlainGame }
 import ./routes { Stop }
 
 const round_count = 15
@@ -119,4 +121,39 @@ test "a game goes the same way however each round's moves are shuffled" (
     expect in_order.play_round() == shuffled.play_round()
     expect in_order.buses == shuffled.buses and in_order.crowd == shuffled.crowd
   }
+}
+
+fn expect_same_buses(game: Game, plain: PlainGame) {
+  for bay, bus in plain.buses {
+    expect game.buses[bay].riders == bus.riders and game.buses[bay].takings == bus.takings
+    expect game.buses[bay].is_on_road == not bus.stops_ahead.is_empty()
+    expect game.voices[bay] == bus.voice
+  }
+}
+
+test "every round goes as it does in the plain game" (players: PlayerCount, seed: Int) {
+  set_time_limit(120s)
+  var rng = random.stream(seed, 1), game = Game.new(players, round_count, seed)
+  var plain = PlainGame { buses: List.filled(players, PlainBus {}), crowd: game.crowd }
+  expect game.crowd.size == 6 * players and game.crowd.all(waiting => waiting.since_round == 1)
+  for round in 1..=round_count {
+    expect not game.is_over()
+
+    // Some conductors try a second move.
+    for (bay, move) in random_moves(edit rng, game) + random_moves(edit rng, game).first_items(1) {
+      expect (game.submit(bay, move) is none) == plain.submit(bay, move)
+    }
+
+    expect game.play_round() == plain.play_round()
+    for newcomer in game.crowd.last_items(3 * players) {
+      plain.crowd.push(Waiting { passenger: newcomer.passenger, since_round: round + 1 })
+    }
+
+    expect game.crowd == plain.crowd
+    expect_same_buses(game, plain)
+  }
+
+  expect game.is_over()
+  expect game.finish_trips() == plain.finish_trips()
+  expect_same_buses(game, plain)
 }
