@@ -1,3 +1,4 @@
+import random
 import ./bus { Arrival }
 import ./calls { Call }
 
@@ -16,6 +17,119 @@ test "events name the conductor, the numbers and the stop" {
     "  cy drops 1 passenger at kibuye, and is paid 6 coins.",
     "  Tired of waiting, 2 passengers climbed off ann's bus.",
   ]
+}
+
+test "the other events, and how far each call was heard, are put into words too" {
+  call = Call { destination: :kibuye, fare: 2, loudness: 4 }
+  events: List<Event> = [
+    :stranded(2, 3),
+    :called(0, call, 0, 0),
+    :called(1, call, 1, 1),
+    :called(2, call, 3, 2),
+    :rested(1),
+    :arrived(0, Arrival { stop: :nakawa, rider_count: 0, fares: 0 }),
+    :came_back(2),
+    :gave_up(4),
+  ]
+  expect describe_events(events, names).lines() == [
+    "  cy changes route, and loses 3 passengers.",
+    "  ann calls kibuye for 2 at loudness 4, drowned out: 0 climb on.",
+    "  bob calls kibuye for 2 at loudness 4, heard at the front: 1 climbs on.",
+    "  cy calls kibuye for 2 at loudness 4, heard by all: 2 climb on.",
+    "  bob is silent.",
+    "  ann passes nakawa.",
+    "  cy is back in the park.",
+    "  4 passengers gave up and walked.",
+  ]
+}
+
+type RoundsPlayed = Int where 0 <= it <= 8
+
+// Each conductor keeps to one route, at random fares and loudnesses.
+fn game_after(rounds: RoundsPlayed, seed: Int) -> Game {
+  var game = Game.new(3, 15, seed), rng = random.stream(seed, 1)
+  for _ in 0..rounds {
+    for bay, destination in [Stop.mukono, :nateete, :nakawa] {
+      call = Call { destination, fare: rng.between(2, 7), loudness: rng.between(2, 6) }
+      _ = game.submit(bay, :call(call))
+    }
+
+    _ = game.play_round()
+  }
+
+  game
+}
+
+// The words that follow a conductor's or a stop's name, in its line of the board.
+fn row_of(game: Game, name: Str) -> List<Text> {
+  board = describe_round(game, names)
+  line = board.lines().first_where(line => line.words().first() == name) else panic("no {name}")
+  line.words().list()[1..].map(word => Text(word))
+}
+
+test "the board counts each passenger under her stop and her row" (
+  rounds: RoundsPlayed,
+  seed: Int,
+) {
+  game = game_after(rounds, seed)
+  expect row_of(game, "waiting") == ["for", "front", "middle", "back", "can", "pay"]
+  for stop in Stop.all {
+    cells = [Row.front, :middle, :back].map(row => {
+      count = game.crowd.count(one => (one.passenger.stop, one.passenger.row) == (stop, row))
+      if count == 0 { Text(".") } else { "{count}" }
+    })
+
+    expect row_of(game, stop.name) == cells + ["{stop.distance + 2}", "to", "{stop.distance + 6}"]
+  }
+}
+
+// What the board should say of a bus, found by letting the game go on in silence.
+fn foretell(game: Game, bay: Size) -> Text {
+  bus = game.buses[bay]
+  destination = bus.sign?.name else ""
+  var future = game
+  if bus.is_on_road {
+    while future.buses[bay].is_on_road { _ = future.play_round() }
+    rounds = future.round - game.round
+    return "on the road to {destination}, back in {rounds.with_noun("round", "rounds")}"
+  }
+
+  if bus.riders.is_empty() { return "empty" }
+  _ = future.play_round()
+  lost = bus.riders.size - future.buses[bay].riders.size
+  load = "{bus.riders.size}/8 for {destination}"
+  if lost == 0 { load } else { "{load}, {lost} about to climb off" }
+}
+
+test "what the board says of each bus comes true" (rounds: RoundsPlayed, seed: Int) {
+  game = game_after(rounds, seed)
+  expect row_of(game, "conductor") == ["coins", "voice", "bus"]
+  for bay, name in names {
+    expect row_of(game, name).join(" ")
+      == "{game.buses[bay].takings} {game.voices[bay]} {foretell(game, bay)}"
+  }
+}
+
+test "a board in the middle of a game" {
+  expect describe_round(game_after(4, 1), names) == """
+
+    === Round 5 of 15 ===
+      conductor     coins  voice  bus
+      ann              20     12  on the road to mukono, back in 1 round
+      bob              15     12  on the road to nateete, back in 1 round
+      cy                0      5  3/8 for nakawa, 1 about to climb off
+
+      waiting for   front middle   back  can pay
+      nakawa            .      1      .  3 to 7
+        ntinda          3      3      1  4 to 8
+        kireka          3      3      .  4 to 8
+          mukono        1      .      .  5 to 9
+      kibuye            4      1      2  3 to 7
+        nateete         .      1      1  4 to 8
+        kajjansi        .      1      .  4 to 8
+          entebbe       .      3      1  5 to 9
+
+    """
 }
 
 test "the board counts everyone in the crowd" (seed: Int) {
