@@ -23,6 +23,22 @@ fn Game.play(edit self, moves: [(Size, Move)]) -> List<Event> {
   events
 }
 
+test "a third of each round's newcomers are a party for one stop, and any bay may be nearest" (
+  players: PlayerCount,
+  seed: Int,
+) {
+  var game = Game.new(players, 15, seed), nearest_bays = Set<Size>()
+  while not game.is_over() {
+    _ = game.play_round()
+    newcomers = game.crowd.filter(one => one.since_round == game.round).map(one => one.passenger)
+    expect newcomers.size == 3 * players
+    expect Stop.all.any(stop => newcomers.count(one => one.stop == stop) >= players)
+    nearest_bays.extend(newcomers.map(one => one.nearest_bay))
+  }
+
+  expect nearest_bays.size == players
+}
+
 test "a full bus leaves at once, and is paid only when its riders get there" {
   var game = game_with(8, :kireka)
   expect game.play([(0, call(:kireka, 5, 3))]).has(:departed(0, :kireka))

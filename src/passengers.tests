@@ -55,3 +55,24 @@ test "a newcomer's purse and patience are within the published ranges" (seed: In
   expect 2 <= passenger.purse - stop.distance <= 6
   expect 2 <= passenger.patience <= 4 and passenger.nearest_bay < 3
 }
+
+test "newcomers come with every row, purse, patience and nearest bay" {
+  var rng = random.new(1)
+  stop = each(Stop.all)
+  crowd = List.filled_by(200, id => random_passenger(edit rng, id, stop, 6))
+  expect Set.of(crowd.map(one => one.row)) == Set.of(Row.all)
+  expect Set.of(crowd.map(one => one.purse - stop.distance)) == Set.of([2, 3, 4, 5, 6])
+  expect Set.of(crowd.map(one => one.patience)) == Set.of([2, 3, 4])
+  expect Set.of(crowd.map(one => Int(one.nearest_bay))) == Set.of([0, 1, 2, 3, 4, 5])
+}
+
+test "every stop is wanted, and the first on each road most of all" {
+  var rng = random.new(1)
+  wanted = List.filled_by(4000, _ => random_stop(edit rng))
+  for stop in Stop.all {
+    expect wanted.has(stop)
+    if stop.distance > 1 {
+      expect wanted.count(one => one == route(stop)[0]) > wanted.count(one => one == stop)
+    }
+  }
+}
