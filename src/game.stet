@@ -82,6 +82,22 @@ pub fn Game.is_awaited(self, bay: Size) -> Bool {
   not @buses[bay].is_on_road and @moves[bay] is none
 }
 
+// For claims only, so that other modules' code still can't read a move.
+pub spec fn Game.noted_move(self, bay: Int) -> Move? {
+  if 0 <= bay < @moves.size { @moves[bay] } else { none }
+}
+
+// Whether two games are the same apart from their secret moves.
+pub spec fn Game.differs_only_in_moves(self, other: Game) -> Bool {
+  @round == other.round
+    and @last_round == other.last_round
+    and @buses == other.buses
+    and @voices == other.voices
+    and @crowd == other.crowd
+    and identical(@rng, other.rng)
+    and @passengers_so_far == other.passengers_so_far
+}
+
 // Notes a conductor's secret move, or says why not. The first move of a round is final.
 pub fn Game.submit(edit self, bay: Size, move: Move) -> Refusal? {
   require bay < @buses.size

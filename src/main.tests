@@ -162,6 +162,21 @@ test "a round waits 45 seconds for a quiet player, and not at all for one who ha
   })
 }
 
+test "after a player hangs up, a call still fills its caller's bus, and earns for them" {
+  with_server(() => {
+    start_game("old")
+    close("old ann")
+    _ = send("old bob", "call mukono 2 6\n")
+    expect send("old cy", "rest\n")
+      .contains("  ann is silent.\n  bob calls mukono for 2 at loudness 6")
+    wait(3s)
+    _ = send("old bob", "call mukono 2 6\n")
+    wait(2m)
+    expect receive("old cy")
+      .contains("  1. bob, 16 coins\n  2. ann, 0 coins\n  2. cy, 0 coins\nbob wins.\n")
+  })
+}
+
 test "a park that everyone leaves in the middle of a game is free again" {
   with_server(() => {
     start_game("old")

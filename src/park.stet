@@ -18,11 +18,21 @@ type Sitting {
   phase: Phase,
   phase_ends: MonotonicTime,
 }
+  claim @names.size == @game.buses.size
+  claim every a, name in @names {
+    every b in 0..a { @names[b] != name }
+  }
 
 type Phase = calling | pausing
 
 pub type Park { pub readonly members: List<Name> = [], sitting: Sitting? = none }
   claim @members.size <= max_players
+  claim every a, member in @members {
+    every b in 0..a { @members[b] != member }
+  }
+  claim if @sitting is some(sitting) {
+    every member in @members { sitting.names.has(member) }
+  }
 
 pub type Refusal =
   | name_taken
@@ -71,12 +81,20 @@ pub fn Park.join(edit self, name: Name, edit mail: List<Letter>) fails Refusal {
 
 // Their bus stays in the game, with a silent conductor whom no round waits for.
 pub fn Park.leave(edit self, name: Name, edit mail: List<Letter>) {
+  // Nobody's bay changes, a move that they made stands, and the round gets no more time.
+  claim identical(@sitting, old @sitting)
+  claim @members == (old @members).filter(member => member != name)
+
   @members.retain(member => member != name)
   announce(@members, "{name} has gone home.\n", edit mail)
 }
 
 // The first round opens at the next call of `advance`.
 pub fn Park.start(edit self, schedule: Schedule, seed: Int, now: MonotonicTime) fails Refusal {
+  claim succeeds == (old @sitting is none and 3 <= @members.size <= 6)
+  claim if fails { identical(self, old self) }
+  claim if succeeds { @sitting is some(sitting) and sitting.names == @members }
+
   if @sitting is not none { fail Refusal.already_started }
   players = PlayerCount.of(@members.size) else fail Refusal.too_few_players
   @sitting = Sitting {
@@ -98,6 +116,33 @@ fn Sitting.awaited(self, members: [Name]) -> List<Name> {
 
 // The others are told that a move was made, but not even whether it was a call or a rest.
 pub fn Park.submit(edit self, name: Name, move: Move, edit mail: List<Letter>) fails Refusal {
+  // The move goes to the bus that has this player's name, whoever has left, and to no other.
+  claim if succeeds {
+    old @sitting is some(before)
+      and @sitting is some(after)
+      and after.names == before.names
+      and after.phase_ends == before.phase_ends
+      and after.game.differs_only_in_moves(before.game)
+      and every bay, conductor in after.names {
+        after.game.noted_move(bay)
+          == if conductor == name { some(move) } else { before.game.noted_move(bay) }
+      }
+  }
+
+  claim if fails { identical(self, old self) and mail == old mail }
+
+  // It's accepted just if the round is open, and their own bus can make it.
+  claim if old @sitting is some(before) {
+    every bay, conductor in before.names {
+      if conductor == name {
+        succeeds
+          == (before.phase is :calling
+            and before.game.is_awaited(bay)
+            and if move is :call(call) { call.loudness <= before.game.voices[bay] })
+      }
+    }
+  }
+
   edit sitting = @sitting else fail Refusal.no_game
   if sitting.phase is :pausing { fail Refusal.between_rounds }
   if sitting.game.submit(sitting.bay_of(name), move) is some(reason) {

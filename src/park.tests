@@ -83,3 +83,18 @@ test "nothing that anyone sees depends on a secret move" (secret: Move, reply: M
     expect park.view(name, Clock.monotonic()) == other.view(name, Clock.monotonic())
   }
 }
+
+test "after a player has left, each of the others still plays their own bus" {
+  var park = park_in_play(), mail = List<Letter>()
+  park.leave(each(Name("ann"), "bob", "cy"), edit mail)
+  [first, second] = copy park.members else panic("two are left")
+  expect park.play(first, shout)[0].text == "{first} is ready. Waiting for {second}.\n"
+  expect park.view(first, Clock.monotonic()).ends_with("You've made your move.\n")
+  expect park.view(second, Clock.monotonic()).contains("Your move, {second},")
+
+  _ = park.play(second, :call(Call { destination: :entebbe, fare: 8, loudness: 7 }))
+  park.advance(Clock.monotonic(), edit mail)
+  outcome = mail.last()?.text else panic("nothing was announced")
+  expect outcome.contains("{first} calls mukono for 9 at loudness 3")
+  expect outcome.contains("{second} calls entebbe for 8 at loudness 7")
+}
