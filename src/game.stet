@@ -142,6 +142,8 @@ fn call_of(move: Move?) -> Call? {
 // Plays the moves that were noted, and opens the next round. A conductor who made none is silent.
 // It uses no ports, so equal games play out alike.
 pub fn Game.play_round(edit self) -> List<Event> uses nothing {
+  claim @round == old @round + 1 and every move in @moves { move is none }
+
   // Whoever is newly aboard a bus answered its conductor's call in this round.
   claim @buses.size == old @buses.size
   claim every bay, bus in @buses {

@@ -162,6 +162,20 @@ test "a round waits 45 seconds for a quiet player, and not at all for one who ha
   })
 }
 
+test "a player who keeps typing anything but a move gets no more time" {
+  with_server(() => {
+    start_game("old")
+    for name in ["ann", "bob"] { _ = send("old {name}", "rest\n") }
+    since = checkpoint()
+    while checkpoint().at - since.at < 45_000 {
+      _ = send("old cy", "look\nstart\ncall mukono 3\n")
+      wait(1s)
+    }
+
+    expect receive("old ann").contains("What happened in round 1")
+  })
+}
+
 test "after a player hangs up, a call still fills its caller's bus, and earns for them" {
   with_server(() => {
     start_game("old")

@@ -114,6 +114,14 @@ fn Sitting.awaited(self, members: [Name]) -> List<Name> {
   members.filter(member => @game.is_awaited(@bay_of(member)))
 }
 
+spec fn Sitting.has_all_moves(self, members: [Name]) -> Bool {
+  every bay, conductor in @names {
+    if members.any(member => member == conductor) {
+      @game.buses[bay].is_on_road or @game.noted_move(bay) is not none
+    }
+  }
+}
+
 // The others are told that a move was made, but not even whether it was a call or a rest.
 pub fn Park.submit(edit self, name: Name, move: Move, edit mail: List<Letter>) fails Refusal {
   // The move goes to the bus that has this player's name, whoever has left, and to no other.
@@ -176,6 +184,12 @@ pub fn Park.view(self, member: Name, now: MonotonicTime) -> Text {
 
 // Whether `advance` has anything to do.
 pub fn Park.is_due(self, now: MonotonicTime) -> Bool {
+  // Nobody can hold up a round past its time, and it's cut short only if no member can still move.
+  claim result
+    == (@sitting is some(current)
+      and (now >= current.phase_ends
+        or (current.phase is :calling and current.has_all_moves(@members))))
+
   sitting = @sitting else return false
   now >= sitting.phase_ends or (sitting.phase is :calling and sitting.awaited(@members).is_empty())
 }
@@ -183,7 +197,20 @@ pub fn Park.is_due(self, now: MonotonicTime) -> Bool {
 // Plays a round whose moves are in or whose time is up, and opens the next after the pause. Call it
 // after every change, and as time passes.
 pub fn Park.advance(edit self, now: MonotonicTime, edit mail: List<Letter>) {
+  claim not @is_due(now) and @members == old @members
+  claim if not (old self).is_due(now) { identical(self, old self) and mail == old mail }
+
+  // A round that's due is played, and isn't just given more time.
+  claim if (old self).is_due(now) and old @sitting is some(before) and before.phase is :calling {
+    if @sitting is some(after) { after.game.round > before.game.round }
+  }
+
   while @is_due(now) {
+    invariant identical(self, old self)
+      or if old @sitting is some(before) and before.phase is :calling and @sitting is some(after) {
+        after.game.round > before.game.round
+      }
+
     edit sitting = @sitting else panic("only a game can be due")
     match sitting.phase {
       :calling => announce(@members, sitting.close_round(now), edit mail)
