@@ -1,6 +1,9 @@
 // These tests run the real main on a simulated network and clock.
 import tasks
 import server/scenarios { checkpoint, close, send_sigterm, wait, write_bytes }
+import ./calls { Call }
+import ./game { Move }
+import ./routes { Stop }
 
 with scenarios
 
@@ -133,6 +136,98 @@ test "calls that arrive at once, in any order, board the same passengers" {
     for bay, reply in replies {
       expect outcome_in(reply + receive("new {names[bay]}")) == expected
     }
+  })
+}
+
+fn line_for(move: Move) -> Text {
+  :call(call) = move else return "rest\n"
+  "call {call.destination.name} {call.fare} {call.loudness}\n"
+}
+
+// What can happen between ann's move and the end of the round, which waits for cy.
+type Interlude =
+  | bob_moves(Move)
+  | ann_tries_again(Move)
+  | bob_types(Probe)
+  | cy_types(Probe)
+  | visitor_knocks
+  | ann_hangs_up
+  | time_passes
+
+type Probe = look | start | help | map | nonsense
+type Interludes = List<Interlude> where it.size <= 6
+
+// All that each connection but ann's receives, step by step, from her move until just before the
+// round's time is up.
+fn overheard(secret: Move, interludes: [Interlude]) -> List<Text> {
+  var heard = List<Text>()
+  with_server(() => {
+    _ = send("neighbor", "join ann new\n")
+    start_game("old")
+    expect send("old ann", line_for(secret)).starts_with("ann is ready.")
+    for interlude in interludes {
+      match interlude {
+        :bob_moves(move) => heard.push(send("old bob", line_for(move)))
+        :ann_tries_again(move) => _ = send("old ann", line_for(move))
+        :bob_types(probe) => heard.push(send("old bob", "{probe.name}\n"))
+        :cy_types(probe) => heard.push(send("old cy", "{probe.name}\n"))
+        :visitor_knocks => heard.push(send("visitor", "join ann\n"))
+        :ann_hangs_up => {
+          _ = receive("old ann")  // This reconnects if she has hung up already.
+          close("old ann")
+        }
+        :time_passes => wait(3s)
+      }
+
+      for rival in ["old bob", "old cy", "neighbor"] { heard.push(receive(rival)) }
+    }
+
+    for rival in ["old bob", "old cy", "neighbor"] { heard.push(send(rival, "look\n")) }
+
+    // The secret was there to be found.
+    wait(45s)
+    expect receive("old cy").contains(if secret is :rest { "ann is silent" } else { "ann calls" })
+  })
+
+  heard
+}
+
+test "no byte that others receive depends on a secret move" (secret: Call, interludes: Interludes) {
+  set_time_limit(120s)
+  expect overheard(:call(secret), interludes) == overheard(:rest, interludes)
+}
+
+test "whichever call is made, a rival's connection gets the same one line" {
+  set_time_limit(120s)
+  destination = each(Stop.all)
+  with_server(() => {
+    for fare in 1..=9 {
+      for loudness in 1..=9 {
+        park = "f{fare}l{loudness}"
+        start_game(park)
+        _ = send("{park} ann", "call {destination.name} {fare} {loudness}\n")
+        expect receive("{park} bob") == "ann is ready. Waiting for bob, cy.\n"
+        for name in names { close("{park} {name}") }
+      }
+    }
+  })
+}
+
+test "rivals hear nothing of a call that's refused" {
+  with_server(() => {
+    start_game("old")
+    for _ in 0..2 {
+      for name in names { _ = send("old {name}", "call nakawa 9 9\n") }
+      wait(3s)
+    }
+
+    _ = receive("old ann") + receive("old bob")
+    expect send("old ann", "call mukono 4 3\n") == "Sorry: you have only 2 voice left.\n"
+    expect send("old ann", "call mukono 4\n").starts_with("Sorry: type call")
+    expect receive("old bob") == ""
+    expect send("old ann", "call mukono 4 2\n") == "ann is ready. Waiting for bob, cy.\n"
+    expect send("old ann", "call ntinda 4 2\n").starts_with("Sorry: you've made your move")
+    expect receive("old bob") == "ann is ready. Waiting for bob, cy.\n"
   })
 }
 
