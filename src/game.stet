@@ -87,6 +87,11 @@ pub spec fn Game.noted_move(self, bay: Int) -> Move? {
   if 0 <= bay < @moves.size { @moves[bay] } else { none }
 }
 
+// All that may be known of the secret moves: for each bay, whether it has yet to make one.
+pub spec fn Game.awaited_bays(self) -> [Bool] {
+  range_list(0, @buses.size).map(bay => not @buses[bay].is_on_road and @moves[bay] is none)
+}
+
 // Whether two games are the same apart from their secret moves.
 pub spec fn Game.differs_only_in_moves(self, other: Game) -> Bool {
   @round == other.round

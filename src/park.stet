@@ -1,5 +1,7 @@
 // One taxi park: the players who have gathered there, their game and its clock. Its methods add to
 // `mail` what each player should be told.
+part park_secrecy
+
 import ./command { Name }
 import ./game { Game, Move, PlayerCount, max_players, min_players }
 import ./narration
@@ -110,7 +112,13 @@ fn Sitting.bay_of(self, member: Name) -> Size {
   @names.find(member) else panic("nobody joins a park during its game")
 }
 
+spec fn still_to_move(members: [Name], names: [Text], awaited_bays: [Bool]) -> [Name] {
+  members.filter(member => names.find(member) is some(bay) and awaited_bays.get(bay) == true)
+}
+
 fn Sitting.awaited(self, members: [Name]) -> List<Name> {
+  claim result == still_to_move(members, @names, @game.awaited_bays())
+
   members.filter(member => @game.is_awaited(@bay_of(member)))
 }
 

@@ -1,0 +1,87 @@
+// Proves that nothing a park says gives away a secret move before its round is played. Nothing
+// calls this code. Each function runs two parks side by side, and compares what they say.
+part of park
+
+// Whether two parks are playing the same game, and the same bays have moved, but perhaps not alike.
+pub spec fn differ_only_in_secrets(one: Park, other: Park) -> Bool {
+  a = one.sitting else return false
+  b = other.sitting else return false
+  one.members == other.members
+    and a.names == b.names
+    and a.schedule == b.schedule
+    and a.phase == b.phase
+    and a.phase_ends == b.phase_ends
+    and a.game.differs_only_in_moves(b.game)
+    and a.game.awaited_bays() == b.game.awaited_bays()
+}
+
+// Two parks that differ only in secrets still do after a player moves, even if the move isn't the
+// same in both, and everyone is told the same.
+pub fn move_is_not_told(
+  take a: Park,
+  take b: Park,
+  name: Name,
+  a_move: Move,
+  b_move: Move,
+) -> ProofOnly<Bool> {
+  proved require differ_only_in_secrets(a, b)
+  claim result
+
+  var a_mail = List<Letter>(), b_mail = List<Letter>()
+  a.submit(name, a_move, edit a_mail) catch _ { return proof_only(true) }
+  b.submit(name, b_move, edit b_mail) catch _ { return proof_only(true) }
+  prove differ_only_in_secrets(a, b)
+  proof_only(a_mail == b_mail and differ_only_in_secrets(a, b))
+}
+
+// All that a player can do to a park. Add a case for each new method that answers one.
+pub type Action = join | leave | look | start(Schedule, Int) | move(Move)
+
+inline fn Park.answer(
+  edit self,
+  name: Name,
+  action: Action,
+  now: MonotonicTime,
+  edit mail: List<Letter>,
+) -> Refusal? {
+  {
+    match action {
+      :join => @join(name, edit mail)
+      :leave => @leave(name, edit mail)
+      :look => mail.push(Letter { to: name, text: @view(name, now) })
+      :start(schedule, seed) => @start(schedule, seed, now)
+      :move(move) => @submit(name, move, edit mail)
+    }
+  } catch refusal {
+    return refusal
+  }
+
+  none
+}
+
+// Nor does a secret show in the answer to whatever anyone does next, or in when the round ends.
+pub fn move_stays_secret(
+  take a: Park,
+  take b: Park,
+  name: Name,
+  action: Action,
+  now: MonotonicTime,
+) -> ProofOnly<Bool> fails nothing {
+  proved require differ_only_in_secrets(a, b)
+  claim result
+
+  var a_mail = List<Letter>(), b_mail = List<Letter>()
+  a_refusal = a.answer(name, action, now, edit a_mail)
+  b_refusal = b.answer(name, action, now, edit b_mail)
+  prove a_refusal == b_refusal
+  prove differ_only_in_secrets(a, b)
+  prove a_mail == b_mail
+  a_is_due = a.is_due(now)
+  b_is_due = b.is_due(now)
+  proof_only(
+    a_refusal == b_refusal
+      and a_mail == b_mail
+      and differ_only_in_secrets(a, b)
+      and a_is_due == b_is_due
+  )
+}
