@@ -131,6 +131,14 @@ spec fn Sitting.has_all_moves(self, members: [Name]) -> Bool {
 }
 
 // The others are told that a move was made, but not even whether it was a call or a rest.
+pub fn Park.news_of_move(self, name: Name) -> List<Letter> {
+  awaited = if @sitting is some(sitting) { sitting.awaited(@members) } else { [] }
+  waiting = if awaited.is_empty() { "" } else { " Waiting for {awaited.join(", ")}." }
+  var mail = List<Letter>()
+  announce(@members, "{name} is ready.{waiting}\n", edit mail)
+  mail
+}
+
 pub fn Park.submit(edit self, name: Name, move: Move, edit mail: List<Letter>) fails Refusal {
   // The move goes to the bus that has this player's name, whoever has left, and to no other.
   claim if succeeds {
@@ -145,6 +153,7 @@ pub fn Park.submit(edit self, name: Name, move: Move, edit mail: List<Letter>) f
       }
   }
 
+  claim if succeeds { mail == old mail + @news_of_move(name) }
   claim if fails { identical(self, old self) and mail == old mail }
 
   // It's accepted just if the round is open, and their own bus can make it.
@@ -165,9 +174,7 @@ pub fn Park.submit(edit self, name: Name, move: Move, edit mail: List<Letter>) f
     fail Refusal.bad_move(reason)
   }
 
-  awaited = sitting.awaited(@members)
-  waiting = if awaited.is_empty() { "" } else { " Waiting for {awaited.join(", ")}." }
-  announce(@members, "{name} is ready.{waiting}\n", edit mail)
+  mail.append(@news_of_move(name))
 }
 
 // What this member sees as a round opens, or on asking to look.
@@ -188,6 +195,11 @@ fn Sitting.view(self, member: Name, now: MonotonicTime) -> Text {
 
 pub fn Park.view(self, member: Name, now: MonotonicTime) -> Text {
   if @sitting is some(sitting) { sitting.view(member, now) } else { @describe_lobby() }
+}
+
+// The round that's open for moves, if one is.
+pub spec fn Park.open_round(self) -> Int? {
+  if @sitting is some(sitting) and sitting.phase is :calling { sitting.game.round } else { none }
 }
 
 // Whether `advance` has anything to do.

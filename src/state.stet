@@ -17,6 +17,8 @@ pub fn Player.output_key(self) -> tasks.Notify { output_added.derive_from_text("
 // If `is_last` is set, the connection ends once `text` has been sent.
 pub data Outbox { text: Text = "", is_last: Bool = false }
 
+type Outboxes = Table<Player, Outbox>
+
 pub shared port Shared = SharedState<State>
 
 // A park exists for as long as it has members, and each member has an outbox.
@@ -24,7 +26,7 @@ pub type State {
   schedule: Schedule,
   seed: Int?,  // If it's set, every game gets the same passengers.
   parks: Table<Name, Park> = Table(),
-  outboxes: Table<Player, Outbox> = Table(),
+  outboxes: Outboxes = Table(),
 }
 
 fn State.visit_tables(edit self, edit visitor: Visitor) {
@@ -37,17 +39,28 @@ pub fn new(schedule: Schedule, seed: Int?) -> SharedState<State> {
 }
 
 pub fn State.tell(edit self, edit tx: Tx, player: Player, text: Str) {
-  edit outbox = @outboxes.at_to_edit(player)
+  add_to_outbox(edit @outboxes, edit tx, player, text)
+}
+
+fn add_to_outbox(edit outboxes: Outboxes, edit tx: Tx, player: Player, text: Str) {
+  edit outbox = outboxes.at_to_edit(player)
   if outbox.is_last { return }
   outbox.is_last = outbox.text.size + text.size > max_outbox_size
   outbox.text.add(if outbox.is_last { "You fell too far behind. Goodbye.\n" } else { text })
   tx.wake_all(player.output_key())
 }
 
-fn State.deliver(edit self, edit tx: Tx, park: Name, mail: [Letter]) {
+// It's given just the outboxes, so it can't add anything from a park to what the park said.
+fn deliver(edit outboxes: Outboxes, edit tx: Tx, park: Name, mail: [Letter]) {
   for letter in mail {
-    @tell(edit tx, Player { park, name: letter.to }, letter.text)
+    add_to_outbox(edit outboxes, edit tx, Player { park, name: letter.to }, letter.text)
   }
+}
+
+// What the outboxes would hold once this mail was delivered. Only claims use it.
+fn delivered(take outboxes: Outboxes, take tx: Tx, park: Name, mail: [Letter]) -> Outboxes {
+  deliver(edit outboxes, edit tx, park, mail)
+  outboxes
 }
 
 pub fn State.has_output(self, player: Player) -> Bool { @outboxes.at(player).text != "" }
@@ -60,7 +73,7 @@ pub fn State.join(edit self, edit tx: Tx, player: Player) {
   var mail = List<Letter>()
   @parks.get_or_insert(player.park, Park.new()).join(player.name, edit mail)
   @outboxes.put(player, Outbox {})
-  @deliver(edit tx, player.park, mail)
+  deliver(edit @outboxes, edit tx, player.park, mail)
 }
 
 pub fn State.leave(edit self, edit tx: Tx, player: Player) {
@@ -69,11 +82,23 @@ pub fn State.leave(edit self, edit tx: Tx, player: Player) {
   park.leave(player.name, edit mail)
   if park.members.is_empty() { @parks.remove(player.park) }
   @outboxes.remove(player)
-  @deliver(edit tx, player.park, mail)
+  deliver(edit @outboxes, edit tx, player.park, mail)
   @advance(edit tx, player.park)
 }
 
 pub fn State.run(edit self, edit tx: Tx, player: Player, command: ParkCommand) {
+  // Unless a move ends the round, the park's news of it is all that anyone is sent.
+  claim if succeeds
+      and command is :move(_)
+      and (old @parks).get(player.park) is some(before)
+      and @parks.get(player.park) is some(after)
+      and after.open_round() == before.open_round() {
+    identical(
+      @outboxes,
+      delivered(old @outboxes, old tx, player.park, after.news_of_move(player.name)),
+    )
+  }
+
   var mail = List<Letter>()
   edit park = @parks.at_to_edit(player.park)
   now = Clock.monotonic()
@@ -83,16 +108,34 @@ pub fn State.run(edit self, edit tx: Tx, player: Player, command: ParkCommand) {
     :move(move) => park.submit(player.name, move, edit mail)
   }
 
-  @deliver(edit tx, player.park, mail)
+  spec moved = park
+  prove if command is :move(_) { mail == moved.news_of_move(player.name) }
+  prove @parks.get(player.park) is some(p) and identical(p, moved)
+  prove if command is :move(_) {
+    moved.open_round() is not none
+      and (old @parks).get(player.park) is some(before)
+      and before.open_round() == moved.open_round()
+  }
+
+  deliver(edit @outboxes, edit tx, player.park, mail)
+  prove identical(@outboxes, delivered(old @outboxes, old tx, player.park, mail))
   @advance(edit tx, player.park)
 }
 
 // Does nothing if everyone has left that park.
 fn State.advance(edit self, edit tx: Tx, park_name: Name) {
+  // While a round stays open, this changes nothing and tells nobody anything.
+  claim if (old @parks).get(park_name) is some(before)
+      and before.open_round() is some(round)
+      and @parks.get(park_name) is some(after)
+      and after.open_round() == round {
+    identical(after, before) and identical(@outboxes, old @outboxes)
+  }
+
   var mail = List<Letter>()
   edit park = @parks.get_to_edit(park_name) else return
   park.advance(Clock.monotonic(), edit mail)
-  @deliver(edit tx, park_name, mail)
+  deliver(edit @outboxes, edit tx, park_name, mail)
 }
 
 // Ends rounds and pauses as their time runs out, until it's canceled.
