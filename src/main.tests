@@ -320,6 +320,110 @@ test "a line that's too long ends the connection, and frees the name" {
   })
 }
 
+test "a line may have 256 bytes, and no more" {
+  ending = each("\n", "\r\n")
+  with_server(() => {
+    _ = send("ann", "join ann\n")
+    expect send("ann", "look".pad_end(256) + ending).starts_with("Here: ann.")
+    expect send("ann", "look".pad_end(257) + ending) == "Sorry: that line is too long.\n"
+  })
+}
+
+test "ten minutes of silence closes a visitor's connection" {
+  with_server(() => {
+    _ = receive("visitor")
+    wait(9m + 55s)
+    expect receive("visitor") == ""
+    wait(10s)
+    reply = write_bytes("visitor", "", 1s)
+    expect reply.bytes() == "You were silent for too long. Goodbye.\n" and reply.is_closed()
+  })
+}
+
+test "a player may wait a day for others, even in the middle of a line" {
+  (typed, rest) = each(("", "look\n"), ("lo", "ok\n"))
+  with_server(() => {
+    _ = send("ann", "join ann\n{typed}")
+    wait(24h)
+    expect send("ann", rest) == "Here: ann. Waiting for 2 more.\n"
+    expect send("bob", "join bob\n").contains("Here: ann, bob.")
+  })
+}
+
+test "a player who reads nothing for a minute is dropped, and one who catches up loses nothing" {
+  with_server(() => {
+    _ = send("ann", "join ann\n")
+    _ = send("bob", "join bob\n")
+    _ = receive("ann")
+    help = send("bob", "help\n")
+
+    // That's more than the connection holds, and bob doesn't stay to read it.
+    flood = "help\n".repeat(100)
+    expect write_bytes("bob", flood, 0s).bytes().is_empty()
+    wait(55s)
+    expect receive("bob") == help.repeat(100)
+
+    _ = write_bytes("bob", flood, 0s)
+    wait(55s)
+    expect receive("ann") == ""
+    wait(10s)
+    expect receive("ann") == "bob has gone home.\n"
+  })
+}
+
+test "a player who quits frees their name, and the others are told" {
+  with_server(() => {
+    for name in ["ann", "bob"] { _ = send(name, "join {name}\n") }
+    _ = receive("ann")
+    reply = write_bytes("bob", "quit\n", 1s)
+    expect reply.bytes() == "Goodbye.\n" and reply.is_closed()
+    expect receive("ann") == "bob has gone home.\n"
+    expect send("other", "join bob\n").contains("Here: ann, bob.")
+  })
+}
+
+// Plays with these options, and returns the first crowd of a game in each of two parks, and then of
+// a second game in one of them.
+fn first_crowds(options: [Str]) -> List<Text> {
+  var openings = List<Text>()
+  scenarios.run(main, settings: ["--listen", "127.0.0.1:8090", "--rounds", "1"] + options, () => {
+    for park in ["old", "new"] {
+      for name in names { _ = send("{park} {name}", "join {name} {park}\n") }
+      openings.push(send("{park} cy", "start\n"))
+    }
+
+    wait(1m)
+    _ = receive("old cy")
+    openings.push(send("old cy", "start\n"))
+  })
+
+  openings.map(opening => Text(opening.cut_text("waiting for").1 else panic("no game started")))
+}
+
+test "without a seed, each game gets its own passengers" {
+  expect Set.of(first_crowds([])).size == 3
+}
+
+test "with a seed, every game gets the same passengers, and another seed brings others" {
+  crowds = first_crowds(["--seed", "7"])
+  expect Set.of(crowds).size == 1
+  expect first_crowds(["--seed", "7"]) == crowds
+  expect first_crowds(["--seed", "8"])[0] != crowds[0]
+}
+
+test "by default, a game has 15 rounds of 45 seconds, with 2 between them" {
+  scenarios.run(main, settings: ["--listen", "127.0.0.1:8090"], () => {
+    for name in names { _ = send(name, "join {name}\n") }
+    opening = send("ann", "start\n")
+    expect opening.contains("=== Round 1 of 15 ===") and opening.contains("within 45s")
+    for name in names { _ = send(name, "rest\n") }
+    wait(1500ms)
+    expect not receive("cy").contains("Round 2")
+    wait(500ms)
+    expect receive("cy").contains("=== Round 2 of 15 ===")
+  })
+}
+
 test "a shutdown doesn't wait for an idle client" {
   with_server(() => {
     _ = send("ann", "join ann\n")
