@@ -113,6 +113,7 @@ pub fn Game.submit(edit self, bay: Size, move: Move) -> Refusal? {
     == (not @buses[bay].is_on_road
       and (old @moves)[bay] is none
       and if move is :call(call) { call.loudness <= @voices[bay] })
+  claim if result is some(:too_hoarse(voice)) { voice == @voices[bay] }
   claim every other, noted in @moves {
     noted == if result is none and other == bay { some(move) } else { (old @moves)[other] }
   }

@@ -1,6 +1,6 @@
 // These tests run the real main on a simulated network and clock.
 import tasks
-import server/scenarios { checkpoint, close, send_sigterm, wait, write_bytes }
+import server/scenarios { checkpoint, close, send_sigterm, wait, write_bytes, write_bytes_until }
 import ./calls { Call }
 import ./game { Move }
 import ./routes { Stop }
@@ -38,6 +38,23 @@ test "help is there before and after joining, and fits a terminal" {
     expect help.lines().all(line => line.size <= 80)
     _ = send("ann", "join ann\n")
     expect send("ann", "help\n") == help
+  })
+}
+
+test "help gives the numbers that the game plays by" {
+  with_server(() => {
+    help = send("ann", "help\n")
+    for rule in [
+      "with 8 seats",
+      "once 3 to 6 are there",
+      "A fare is 1 to 9, and a loudness 1 to 9.",
+      "You start with 20,",
+      "you get 2 back",
+      "reach - 2 x fare - empty seats",
+      "haven't left 2 to 4 rounds later",
+    ] {
+      expect help.contains(rule)
+    }
   })
 }
 
@@ -257,6 +274,38 @@ test "a round waits 45 seconds for a quiet player, and not at all for one who ha
   })
 }
 
+test "rounds end within a quarter of a second of their time, in many parks at once" {
+  parks = List.filled_by(8, at => "park{at}")
+  with_server(() => {
+    for park in parks {
+      for name in names { _ = send("{park} {name}", "join {name} {park}\n") }
+    }
+
+    wait(125ms * each(0..8))  // The clock's ticks can fall anywhere in a round.
+    _ = tasks.map(parks, park => {
+      since = checkpoint()
+      _ = write_bytes_until(
+        "{park} cy",
+        "start\n",
+        1m,
+        reply => reply.bytes().contains("What happened"),
+      )
+
+      // A scene hands over a reply 100 ms after it arrives.
+      expect 45_000 <= checkpoint().at - since.at - 100 <= 45_250
+    })
+  })
+}
+
+test "look shows the board, and the time that's left, to just the player who asks" {
+  with_server(() => {
+    start_game("old")
+    wait(30s)
+    expect send("old bob", "look\n").contains("Your move, bob, within 15s")
+    expect receive("old ann") + receive("old cy") == ""
+  })
+}
+
 test "a player who keeps typing anything but a move gets no more time" {
   with_server(() => {
     start_game("old")
@@ -309,6 +358,24 @@ test "a player who stops reading is dropped, and the others finish their game" {
 
     expect story.contains("cy has gone home.") and story.contains("The park closes")
     expect not story.contains("bob has gone home.")
+  })
+}
+
+test "a player who falls 64 KB behind is told so when they read again, and is dropped" {
+  set_time_limit(120s)
+  schedule = ["--rounds", "200", "--round-time", "250ms", "--pause", "0s"]
+  scenarios.run(main, settings: ["--listen", "127.0.0.1:8090"] + schedule, () => {
+    for name in names { _ = send(name, "join {name}\n") }
+    _ = write_bytes("cy", "help\n".repeat(60), 0s)  // The replies fill cy's connection.
+    _ = send("ann", "start\n")
+    for _ in 0..4 {
+      wait(10s)
+      _ = receive("ann") + receive("bob")
+    }
+
+    reply = write_bytes("cy", "", 1s)
+    expect reply.bytes().ends_with("You fell too far behind. Goodbye.\n") and reply.is_closed()
+    expect receive("ann").contains("cy has gone home.")
   })
 }
 

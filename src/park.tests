@@ -98,3 +98,37 @@ test "after a player has left, each of the others still plays their own bus" {
   expect outcome.contains("{first} calls mukono for 9 at loudness 3")
   expect outcome.contains("{second} calls entebbe for 8 at loudness 7")
 }
+
+test "the lobby says how many more are needed" {
+  expect park_of(["ann"]).describe_lobby() == "Here: ann. Waiting for 2 more.\n"
+  expect park_of(["ann", "bob"]).describe_lobby() == "Here: ann, bob. Waiting for 1 more.\n"
+  expect park_of(["ann", "bob", "cy"]).describe_lobby().ends_with("Anyone may type start.\n")
+}
+
+test "a conductor on the road is told so, can't move, and isn't waited for" {
+  var park = park_of(["ann", "bob", "cy"])
+  park.start(Schedule { ..schedule, rounds: 15 }, 1, Clock.monotonic())
+  _ = park.after(0s)
+  while not park.after(2s).ends_with("You're on the road.\n") {
+    _ = park.play("ann", :call(Call { destination: :mukono, fare: 1, loudness: 3 }))
+    _ = park.after(45s)
+    expect park.view("ann", Clock.monotonic()) == "The round is over. Wait a moment.\n"
+  }
+
+  expect park.play("ann", :rest) fails :bad_move(:on_the_road)
+  expect Refusal.bad_move(:on_the_road).explanation() == "you're on the road"
+  expect park.play("bob", :rest)[0].text == "bob is ready. Waiting for cy.\n"
+  _ = park.play("cy", :rest)
+  expect park.after(0s).contains("What happened")
+}
+
+test "the next game has a bus for just those who are there" {
+  var park = park_in_play(), mail = List<Letter>()
+  park.leave("bob", edit mail)
+  for time in [45s, 2s, 45s, 2s] { _ = park.after(time) }
+  park.join("di", edit mail)
+  park.start(schedule, 2, Clock.monotonic())
+  board = park.after(0s)
+  expect board.contains("  di                0     20  empty\n") and not board.contains("bob")
+  expect park.play("di", shout)[0].text == "di is ready. Waiting for ann, cy.\n"
+}

@@ -15,6 +15,15 @@ test "an outbox stops growing when its player falls too far behind" {
   expect outbox.text.ends_with("xYou fell too far behind. Goodbye.\n")
 }
 
+test "an outbox holds 64 KB" {
+  var state = state_with_ann(), tx = Tx.for_test()
+  _ = state.take_outbox(ann)
+  state.tell(edit tx, ann, "x".repeat(65_536))
+  expect not state.outboxes.at(ann).is_last
+  state.tell(edit tx, ann, "x")
+  expect state.outboxes.at(ann).is_last
+}
+
 test "nothing is kept of a park once its last player has left" {
   var state = state_with_ann(), tx = Tx.for_test()
   state.leave(edit tx, ann)
