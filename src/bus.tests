@@ -4,6 +4,8 @@ fn rider(stop: Stop, fare: Fare = 3, patience: Int = 2) -> Rider {
 }
 
 fn bus_to(destination: Stop, riders: [Rider]) -> Bus {
+  require riders.size <= seats, riders.all(one => route(destination).has(one.passenger.stop))
+
   var bus = Bus.new()
   _ = bus.set_sign(destination)
   for one in riders { bus.admit(one) }
