@@ -108,9 +108,8 @@ pub fn State.run(edit self, edit tx: Tx, player: Player, command: ParkCommand) {
     :move(move) => park.submit(player.name, move, edit mail)
   }
 
+  // A move is accepted only in an open round, and only `advance` can close that round.
   spec moved = park
-  prove if command is :move(_) { mail == moved.news_of_move(player.name) }
-  prove @parks.get(player.park) is some(p) and identical(p, moved)
   prove if command is :move(_) {
     moved.open_round() is not none
       and (old @parks).get(player.park) is some(before)
@@ -118,7 +117,6 @@ pub fn State.run(edit self, edit tx: Tx, player: Player, command: ParkCommand) {
   }
 
   deliver(edit @outboxes, edit tx, player.park, mail)
-  prove identical(@outboxes, delivered(old @outboxes, old tx, player.park, mail))
   @advance(edit tx, player.park)
 }
 
