@@ -17,10 +17,11 @@
 5. A rider pays once, when she reaches her stop, and pays the fare that she boarded for.
 6. Nobody shouts with voice that they don't have.
 7. A player who goes quiet, hangs up or stops reading can't hold up a round past its time.
+8. A player's move goes to their own bus, whoever has left.
 
 ## Other rules that a player would notice
-- Three passengers for each bus arrive in each round, and twice as many before the first. A third of
-  them are a party for one stop. Nearer stops are more popular.
+- Three passengers for each bus arrive in each round, and a third of them are a party for one stop.
+  Two such groups arrive before the first round. Nearer stops are more popular.
 - A passenger can pay from 2 to 6 coins more than the number of stops that she rides.
 - Between buses that she likes equally, a passenger takes the first from a bay that's drawn for her
   at random.
@@ -29,6 +30,8 @@
 - A rider who is put off by a new destination can board a rival's bus in the same round.
 - A bus drives all the way to its destination, even if it's empty before then.
 - The others are told that you've moved, but not whether you called or rested.
+- A round or a pause can run up to a quarter of a second over. A move that reaches a round in that
+  time counts.
 - Conductors with equal takings share a place.
 - Nobody can join a park during its game. Afterward, those who are still there can start another.
 - The bus of a player who leaves stays in the game and in the result, with a silent conductor. A call
@@ -36,4 +39,5 @@
 - Names of players and parks are 1 to 12 letters (a to z) or digits. Case never matters.
 - A connection is closed for a line of over 256 bytes, or for falling 64 KB behind or reading nothing
   of what's waiting for a minute. Before joining, it's also closed for a line that's no command, or
-  after ten minutes of silence.
+  after ten minutes of silence. A player who has joined may be silent for any time.
+- Without `--seed`, each game gets its own passengers.

@@ -50,23 +50,57 @@ encryption, so anyone who can reach it can join a park that isn't playing.
   never left pay nothing.
 
 ## What's proved
+**Boarding**
 - Whoever is newly aboard a bus after a round heard its call in that round. Its route includes her
   stop, and she's down for the fare that was called, which she can afford.
 - A passenger picks no bus only if none that suits her has room, apart from the one that she avoids.
-- No bus holds more riders than seats, and a bus that has just left is full.
-- Swapping the order of two conductors' moves changes neither the game nor whether each is accepted.
-  Playing a round depends on nothing but the game.
-- Every rider's stop is still ahead of her bus. At each stop, just those who wanted it get off, and
-  the bus earns exactly their fares.
-- A call costs exactly its loudness, and is never accepted from a conductor with less voice left.
+  Which bus she likes best, and that she's shown the right seats, are only tested.
+- No bus holds more riders than seats. A bus in the park leaves in a round just if it's then full.
+- The crowd is always in order of how long each has stood, and nobody stands for a fifth round.
+  Riders who are returned to it go to the back, and count their rounds afresh. Who climbs off, and
+  that nobody walks away early, are only tested.
 - Calling louder never loses you a listener, and never wins one for a rival.
 
-## What's only tested
-The map itself, which bus a passenger likes best, patience, that no passenger is lost or doubled, and
-that final takings are the fares of the buses that left. So is everything around the game: reading
-commands, what players are told, that nothing they see gives away a secret move, the clock, and
-players who act at once, hang up or stop reading. test/run.stet plays 50 games of six at once against
-the built server.
+**Fares and voice**
+- Every rider's stop is still ahead of her bus. In each round, a bus on the road makes its next
+  stop, just those who wanted it get off, and the bus earns exactly their fares. A bus in the park
+  earns nothing. The last trips pay the fares of everyone on the road, and no others.
+- A call costs exactly its loudness, and is never accepted from a conductor with less voice left.
+  Everyone else gets 2 back, up to 20, even on the road.
 
-Indexes and arithmetic that aren't proved safe are checked at run time. A failure there undoes that
-one change, and other parks carry on.
+**Moves and the clock**
+- A park gives a move to the bus that has its player's name, whoever has left, and to no other. It
+  accepts the move just if the round is open, that bus is in the park and hasn't moved, and there's
+  voice for it. That a connection passes on the right name and move is only tested.
+- Swapping the order of two conductors' moves changes neither the game nor whether each is accepted.
+  Playing a round depends on nothing but the game.
+- A round is due just when its time is up or no player who's still there can move, and advancing the
+  park then plays it. Neither moving nor leaving changes its deadline. Setting that deadline, and
+  that the server advances each park on time, are only tested.
+
+**Secrecy**
+- Whichever move a park accepts, it announces the same words. Until the round is played, what the
+  move was makes no difference to the park's answer to any join, leave, look, start or move,
+  including its refusals, or to when the round is due (src/park_secrecy.stet).
+- Unless a move ends the round, the shared state delivers that announcement and nothing else. The
+  proof stops there: the shared state's handling of other commands, and the connections, are only
+  tested. Nothing checks how long a reply takes.
+
+A proof covers the calls that return, and takes the map as it's written in src/routes.stet.
+
+## What's only tested
+- **The rest of the rules.** Random games are played beside a plain version of the rules
+  (src/plain_game.tests), and have to agree on every move, event, rider and coin. That covers the map,
+  the 8 seats, preferences and patience, and that no passenger is lost or doubled. Other tests
+  cover who comes to the park.
+- **What players are told.** The board is checked against the game, and its "about to climb off" and
+  "back in" against what then happens.
+- **Secrecy on the wire.** The same scene is run with a call and with a rest, and every byte that the
+  others receive is compared. Each of the 648 possible calls is also made, and a rival has to get
+  the same one line.
+- **Everything else around the game:** reading commands, the seed and the default schedule, the limits
+  on a connection, and players who act at once, hang up or stop reading. test/run.stet plays 50
+  games of six at once against the built server.
+
+Indexes and arithmetic that aren't proved safe are checked at run time. A failure there is meant to
+undo that one change while other parks carry on, but no test causes one. Nor does any fill the server.
