@@ -1,6 +1,8 @@
 // These tests run the real main on a simulated network and clock.
 import tasks
-import server/scenarios { checkpoint, close, send_sigterm, wait, write_bytes, write_bytes_until }
+import server/scenarios {
+  Checkpoint, checkpoint, close, send_sigterm, wait, write_bytes, write_bytes_until,
+}
 import ./calls { Call }
 import ./game { Move }
 import ./routes { Stop }
@@ -169,10 +171,13 @@ type Interlude =
   | cy_types(Probe)
   | visitor_knocks
   | ann_hangs_up
-  | time_passes
 
 type Probe = look | start | help | map | nonsense
 type Interludes = List<Interlude> where it.size <= 6
+
+fn wait_until(since: Checkpoint, time: Duration) {
+  wait(time - Duration.from_ms(checkpoint().at - since.at))
+}
 
 // All that each connection but ann's receives, step by step, from her move until just before the
 // round's time is up.
@@ -181,8 +186,14 @@ fn overheard(secret: Move, interludes: [Interlude]) -> List<Text> {
   with_server(() => {
     _ = send("neighbor", "join ann new\n")
     start_game("old")
+
+    // `look` shows the seconds that are left, and the time that a send takes varies by
+    // milliseconds. So the steps keep to a timetable, which starts about half a second into the
+    // round.
+    since = checkpoint()
     expect send("old ann", line_for(secret)).starts_with("ann is ready.")
-    for interlude in interludes {
+    for at, interlude in interludes {
+      wait_until(since, 5s * (at + 1))
       match interlude {
         :bob_moves(move) => heard.push(send("old bob", line_for(move)))
         :ann_tries_again(move) => _ = send("old ann", line_for(move))
@@ -193,12 +204,12 @@ fn overheard(secret: Move, interludes: [Interlude]) -> List<Text> {
           _ = receive("old ann")  // This reconnects if she has hung up already.
           close("old ann")
         }
-        :time_passes => wait(3s)
       }
 
       for rival in ["old bob", "old cy", "neighbor"] { heard.push(receive(rival)) }
     }
 
+    wait_until(since, 43s)
     for rival in ["old bob", "old cy", "neighbor"] { heard.push(send(rival, "look\n")) }
 
     // The secret was there to be found.
