@@ -158,6 +158,34 @@ test "calls that arrive at once, in any order, board the same passengers" {
   })
 }
 
+fn wait_until(since: Checkpoint, time: Duration) {
+  wait(time - Duration.from_ms(checkpoint().at - since.at))
+}
+
+// What happens in round 1 if these players call 10 ms apart, starting this long after it opened.
+fn outcome_of_calls(callers: [Str], after: Duration) -> Text {
+  var outcome = ""
+  with_server(() => {
+    for name in names { _ = send(name, "join {name}\n") }
+    since = checkpoint()
+    _ = send("cy", "start\n")
+    for at, name in callers {
+      wait_until(since, after + 10ms * at)
+      _ = write_bytes(name, "call mukono 3 5\n", 0s)
+    }
+
+    wait(1s)
+    outcome = outcome_in(receive("cy"))
+  })
+
+  outcome
+}
+
+test "two calls that come as time runs out board the same passengers in either order" {
+  after = 44_960ms + 60ms * each(0..6)  // from just in time, until after the clock's next tick
+  expect outcome_of_calls(["ann", "bob"], after) == outcome_of_calls(["bob", "ann"], after)
+}
+
 fn line_for(move: Move) -> Text {
   :call(call) = move else return "rest\n"
   "call {call.destination.name} {call.fare} {call.loudness}\n"
@@ -174,10 +202,6 @@ type Interlude =
 
 type Probe = look | start | help | map | nonsense
 type Interludes = List<Interlude> where it.size <= 6
-
-fn wait_until(since: Checkpoint, time: Duration) {
-  wait(time - Duration.from_ms(checkpoint().at - since.at))
-}
 
 // All that each connection but ann's receives, step by step, from her move until just before the
 // round's time is up.
