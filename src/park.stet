@@ -1,6 +1,6 @@
 // One taxi park: the players who have gathered there, their game and its clock. Its methods add to
 // `mail` what each player should be told.
-part park_secrecy
+part park_order, park_secrecy
 
 import ./command { Name }
 import ./game { Game, Move, PlayerCount, max_players, min_players }

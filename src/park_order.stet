@@ -1,0 +1,38 @@
+// Proves that the order in which moves reach a park doesn't matter, with its clock running. Nothing
+// calls this code.
+part of park
+
+// A player and the move that they send.
+pub data Sent { name: Name, move: Move }
+
+// Returns whether the move is accepted.
+inline fn Park.accepts(edit self, sent: Sent) -> Bool {
+  var mail = List<Letter>()
+  @submit(sent.name, sent.move, edit mail) catch _ { return false }
+  true
+}
+
+// Two players' moves arrive, one early and one late, and the park is advanced between them. If each
+// would be accepted alone at the later time, both are accepted in either order, with the same
+// result. So no move shuts out another.
+pub fn either_order_will_do(
+  park: Park,
+  a: Sent,
+  b: Sent,
+  early: MonotonicTime,
+  late: MonotonicTime,
+) -> ProofOnly<Bool> fails nothing {
+  proved require park.members.has(a.name), park.members.has(b.name), a.name != b.name
+  proved require early <= late
+  claim result
+
+  var a_alone = park, b_alone = park
+  if not a_alone.accepts(a) or not b_alone.accepts(b) { return proof_only(true) }
+
+  var a_first = park, b_first = park, mail = List<Letter>()
+  if not a_first.accepts(a) or not b_first.accepts(b) { return proof_only(false) }
+  a_first.advance(early, edit mail)
+  b_first.advance(early, edit mail)
+  if not a_first.accepts(b) or not b_first.accepts(a) { return proof_only(false) }
+  proof_only(identical(a_first, b_first))
+}
