@@ -30,8 +30,8 @@
 - A rider who is put off by a new destination can board a rival's bus in the same round.
 - A bus drives all the way to its destination, even if it's empty before then.
 - The others are told that you've moved, but not whether you called or rested.
-- A round or a pause can run up to a quarter of a second over. A move that reaches a round in that
-  time counts.
+- A move that arrives when its round's time is up is refused. The round's outcome, or the next round,
+  can come up to a quarter of a second late.
 - Conductors with equal takings share a place.
 - Nobody can join a park during its game. Afterward, those who are still there can start another.
 - The bus of a player who leaves stays in the game and in the result, with a silent conductor. A call

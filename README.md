@@ -70,10 +70,12 @@ encryption, so anyone who can reach it can join a park that isn't playing.
 
 **Moves and the clock**
 - A park gives a move to the bus that has its player's name, whoever has left, and to no other. It
-  accepts the move just if the round is open, that bus is in the park and hasn't moved, and there's
-  voice for it. That a connection passes on the right name and move is only tested.
-- Swapping the order of two conductors' moves changes neither the game nor whether each is accepted.
-  Playing a round depends on nothing but the game.
+  accepts the move just if the round is open and has time left, that bus is in the park and hasn't
+  moved, and there's voice for it. That the server passes on the right name, move and time is only
+  tested.
+- If two players' moves would each be accepted alone, both are accepted in either order, and leave
+  the park the same, even as time runs out (src/park_order.stet). Playing a round depends on nothing
+  but the game.
 - A round is due just when its time is up or no player who's still there can move, and advancing the
   park then plays it. Neither moving nor leaving changes its deadline. Setting that deadline, and
   that the server advances each park on time, are only tested.

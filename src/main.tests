@@ -169,10 +169,10 @@ fn outcome_of_calls(callers: [Str], after: Duration) -> Text {
     for name in names { _ = send(name, "join {name}\n") }
     since = checkpoint()
     _ = send("cy", "start\n")
-    for at, name in callers {
+    _ = tasks.map_index(callers.size, at => {
       wait_until(since, after + 10ms * at)
-      _ = write_bytes(name, "call mukono 3 5\n", 0s)
-    }
+      write_bytes(callers[at], "call mukono 3 5\n", 0s)
+    })
 
     wait(1s)
     outcome = outcome_in(receive("cy"))
@@ -184,6 +184,11 @@ fn outcome_of_calls(callers: [Str], after: Duration) -> Text {
 test "two calls that come as time runs out board the same passengers in either order" {
   after = 44_960ms + 60ms * each(0..6)  // from just in time, until after the clock's next tick
   expect outcome_of_calls(["ann", "bob"], after) == outcome_of_calls(["bob", "ann"], after)
+}
+
+test "a call counts until the round's time is up, and no longer" {
+  expect outcome_of_calls(["ann"], 44_960ms).contains("ann calls mukono")
+  expect outcome_of_calls(["ann"], 45_020ms).contains("ann is silent")
 }
 
 fn line_for(move: Move) -> Text {

@@ -139,7 +139,8 @@ pub fn Park.news_of_move(self, name: Name) -> List<Letter> {
   mail
 }
 
-pub fn Park.submit(edit self, name: Name, move: Move, edit mail: List<Letter>) fails Refusal {
+pub fn Park.submit(edit self, name: Name, move: Move, now: MonotonicTime, edit mail: List<Letter>)
+    fails Refusal {
   // The move goes to the bus that has this player's name, whoever has left, and to no other.
   claim if succeeds {
     old @sitting is some(before)
@@ -156,12 +157,13 @@ pub fn Park.submit(edit self, name: Name, move: Move, edit mail: List<Letter>) f
   claim if succeeds { mail == old mail + @news_of_move(name) }
   claim if fails { identical(self, old self) and mail == old mail }
 
-  // It's accepted just if the round is open, and their own bus can make it.
+  // It's accepted just if the round is open and has time left, and their own bus can make it.
   claim if old @sitting is some(before) {
     every bay, conductor in before.names {
       if conductor == name {
         succeeds
           == (before.phase is :calling
+            and now < before.phase_ends
             and before.game.is_awaited(bay)
             and if move is :call(call) { call.loudness <= before.game.voices[bay] })
       }
@@ -169,7 +171,9 @@ pub fn Park.submit(edit self, name: Name, move: Move, edit mail: List<Letter>) f
   }
 
   edit sitting = @sitting else fail Refusal.no_game
-  if sitting.phase is :pausing { fail Refusal.between_rounds }
+
+  // A round stays open until the park is advanced, which may be a little after its time is up.
+  if sitting.phase is :pausing or now >= sitting.phase_ends { fail Refusal.between_rounds }
   if sitting.game.submit(sitting.bay_of(name), move) is some(reason) {
     fail Refusal.bad_move(reason)
   }

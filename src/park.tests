@@ -23,7 +23,7 @@ fn Park.after(edit self, time: Duration) -> Text {
 
 fn Park.play(edit self, name: Name, move: Move) -> List<Letter> {
   var mail = List<Letter>()
-  @submit(name, move, edit mail)
+  @submit(name, move, Clock.monotonic(), edit mail)
   mail
 }
 

@@ -6,9 +6,9 @@ part of park
 pub data Sent { name: Name, move: Move }
 
 // Returns whether the move is accepted.
-inline fn Park.accepts(edit self, sent: Sent) -> Bool {
+inline fn Park.accepts(edit self, sent: Sent, now: MonotonicTime) -> Bool {
   var mail = List<Letter>()
-  @submit(sent.name, sent.move, edit mail) catch _ { return false }
+  @submit(sent.name, sent.move, now, edit mail) catch _ { return false }
   true
 }
 
@@ -27,12 +27,26 @@ pub fn either_order_will_do(
   claim result
 
   var a_alone = park, b_alone = park
-  if not a_alone.accepts(a) or not b_alone.accepts(b) { return proof_only(true) }
+  if not a_alone.accepts(a, late) or not b_alone.accepts(b, late) { return proof_only(true) }
 
   var a_first = park, b_first = park, mail = List<Letter>()
-  if not a_first.accepts(a) or not b_first.accepts(b) { return proof_only(false) }
+  if not a_first.accepts(a, early) or not b_first.accepts(b, early) { return proof_only(false) }
+
+  // The round still has time, and still waits for the other player.
+  prove not a_first.is_due(early)
+  prove not b_first.is_due(early)
   a_first.advance(early, edit mail)
   b_first.advance(early, edit mail)
-  if not a_first.accepts(b) or not b_first.accepts(a) { return proof_only(false) }
+  if not a_first.accepts(b, late) or not b_first.accepts(a, late) { return proof_only(false) }
+  prove differ_only_in_secrets(a_first, b_first)
+  prove a_first.sitting is some(one)
+    and b_first.sitting is some(other)
+    and every bay in 0..one.game.buses.size {
+      one.game.noted_move(bay) == other.game.noted_move(bay)
+    }
+
+  prove a_first.sitting is some(one)
+    and b_first.sitting is some(other)
+    and identical(one.game, other.game)
   proof_only(identical(a_first, b_first))
 }

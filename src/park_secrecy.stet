@@ -23,13 +23,14 @@ pub fn move_is_not_told(
   name: Name,
   a_move: Move,
   b_move: Move,
+  now: MonotonicTime,
 ) -> ProofOnly<Bool> {
   proved require differ_only_in_secrets(a, b)
   claim result
 
   var a_mail = List<Letter>(), b_mail = List<Letter>()
-  a.submit(name, a_move, edit a_mail) catch _ { return proof_only(true) }
-  b.submit(name, b_move, edit b_mail) catch _ { return proof_only(true) }
+  a.submit(name, a_move, now, edit a_mail) catch _ { return proof_only(true) }
+  b.submit(name, b_move, now, edit b_mail) catch _ { return proof_only(true) }
   prove differ_only_in_secrets(a, b)
   proof_only(a_mail == b_mail and differ_only_in_secrets(a, b))
 }
@@ -50,7 +51,7 @@ inline fn Park.answer(
       :leave => @leave(name, edit mail)
       :look => mail.push(Letter { to: name, text: @view(name, now) })
       :start(schedule, seed) => @start(schedule, seed, now)
-      :move(move) => @submit(name, move, edit mail)
+      :move(move) => @submit(name, move, now, edit mail)
     }
   } catch refusal {
     return refusal

@@ -105,7 +105,7 @@ pub fn State.run(edit self, edit tx: Tx, player: Player, command: ParkCommand) {
   match command {
     :start => park.start(@schedule, @seed else Random.below(Int.max_value()), now)
     :look => mail.push(Letter { to: player.name, text: park.view(player.name, now) })
-    :move(move) => park.submit(player.name, move, edit mail)
+    :move(move) => park.submit(player.name, move, now, edit mail)
   }
 
   // A move is accepted only in an open round, and only `advance` can close that round.
