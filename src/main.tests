@@ -68,6 +68,16 @@ test "a visitor who speaks some other protocol is shown out" {
   })
 }
 
+test "a visitor who is shown out for a typing mistake is told to connect again" {
+  with_server(() => {
+    _ = receive("ann")
+    reply = write_bytes("ann", "jion ann\n", 1s)
+    expect reply.is_closed()
+    expect reply.bytes().utf8_lossy()
+      == "Sorry: that isn't a command. Connect again, and type join NAME or help. Goodbye.\n"
+  })
+}
+
 test "players gather in a park, and hear who comes and goes" {
   with_server(() => {
     expect send("ann", "join ann\n").contains("ann pulls in. Here: ann.")
