@@ -78,6 +78,23 @@ test "a visitor who is shown out for a typing mistake is told to connect again" 
   })
 }
 
+type Word = join | call | help | map | look | start | rest | quit | mukono | jion
+type Words = List<Word> where it.size <= 3
+
+test "a line ends the connection just if the reply says goodbye" (
+  words: Words,
+  is_too_long: Bool,
+  has_joined: Bool,
+) {
+  set_time_limit(120s)
+  line = words.map(word => word.name).join(" ").pad_end(if is_too_long { 257 } else { 0 })
+  with_server(() => {
+    _ = send("ann", if has_joined { "join ann\n" } else { "" })
+    reply = write_bytes("ann", "{line}\n", 1s)
+    expect reply.is_closed() == reply.bytes().ends_with("Goodbye.\n")
+  })
+}
+
 test "players gather in a park, and hear who comes and goes" {
   with_server(() => {
     expect send("ann", "join ann\n").contains("ann pulls in. Here: ann.")
