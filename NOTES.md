@@ -40,4 +40,6 @@
 - A connection is closed for a line of over 256 bytes, or for falling 64 KB behind or reading nothing
   of what's waiting for a minute. Before joining, it's also closed for a line that's no command, or
   after ten minutes of silence. A player who has joined may be silent for any time.
+- If a line closes the connection, the reply ends with "Goodbye." A connection that begins as HTTP,
+  TLS or STUN does is closed with no reply.
 - Without `--seed`, each game gets its own passengers.

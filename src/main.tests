@@ -449,7 +449,7 @@ test "a player who falls 64 KB behind is told so when they read again, and is dr
 test "a line that's too long ends the connection, and frees the name" {
   with_server(() => {
     _ = send("ann", "join ann\n")
-    expect send("ann", "x".repeat(300) + "\n") == "Sorry: that line is too long.\n"
+    expect send("ann", "x".repeat(300) + "\n") == "Sorry: that line is too long. Goodbye.\n"
     expect send("other", "join ann\n").contains("ann pulls in.")
   })
 }
@@ -459,7 +459,7 @@ test "a line may have 256 bytes, and no more" {
   with_server(() => {
     _ = send("ann", "join ann\n")
     expect send("ann", "look".pad_end(256) + ending).starts_with("Here: ann.")
-    expect send("ann", "look".pad_end(257) + ending) == "Sorry: that line is too long.\n"
+    expect send("ann", "look".pad_end(257) + ending) == "Sorry: that line is too long. Goodbye.\n"
   })
 }
 

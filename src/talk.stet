@@ -20,6 +20,9 @@ pub const options: listener.Options = listener.Options {
 
 const greeting = "Welcome to Leaving When Full. Type join NAME to play, or help for the rules.\n"
 
+const shown_out =
+  "Sorry: that isn't a command. Connect again, and type join NAME or help. Goodbye.\n"
+
 fn sorry(explanation: Str) -> Text { "Sorry: {explanation}.\n" }
 
 // However the connection ends, even in a panic, its Membership is dropped and the player leaves.
@@ -45,10 +48,13 @@ fn serve_visitor(edit connection: listener.Connection) -> Membership? {
     line = connection.read_line(max_line_size)
     if line.trim().is_empty() { continue }
     command = parse_command(line) catch e {
-      connection.send(sorry(e.explanation()))
-
       // The client may be speaking some other protocol.
-      if e is :not_a_command { return none }
+      if e is :not_a_command {
+        connection.send(shown_out)
+        return none
+      }
+
+      connection.send(sorry(e.explanation()))
       continue
     }
 
@@ -116,7 +122,7 @@ pub fn send_goodbye(socket: net.Conn, reason: listener.EndReason) {
     :full => _ = Net.write(socket, "Sorry: the server is full.\n")
     :draining => _ = Net.write(socket, "The server is closing. Goodbye.\n")
     :idle => _ = Net.write(socket, "You were silent for too long. Goodbye.\n")
-    :too_long => _ = Net.write(socket, "Sorry: that line is too long.\n")
+    :too_long => _ = Net.write(socket, "Sorry: that line is too long. Goodbye.\n")
     :stopped(_) | :closed | :aborted => {}
   }
 }
