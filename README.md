@@ -53,8 +53,9 @@ encryption, so anyone who can reach it can join a park that isn't playing.
 **Boarding**
 - Whoever is newly aboard a bus after a round heard its call in that round. Its route includes her
   stop, and she's down for the fare that was called, which she can afford.
-- A passenger picks no bus only if none that suits her has room, apart from the one that she avoids.
-  Which bus she likes best, and that she's shown the right seats, are only tested.
+- When the crowd has chosen, nobody is left standing while a bus that suits her has room, apart from
+  the one that she avoids. Which bus she likes best, and that each round lets the crowd choose, are
+  only tested.
 - No bus holds more riders than seats. A bus in the park leaves in a round just if it's then full.
 - The crowd is always in order of how long each has stood, and nobody stands for a fifth round.
   Riders who are returned to it go to the back, and count their rounds afresh. Who climbs off, and

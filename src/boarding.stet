@@ -25,6 +25,14 @@ pub spec fn signs_match(buses: [Bus], calls: [Call?]) -> Bool {
   }
 }
 
+spec fn has_no_bus(waiting: Waiting, buses: [Bus], calls: [Call?]) -> Bool {
+  every bay, bus in buses {
+    if is_suited(waiting.passenger, calls, bay) and waiting.shunned != bay {
+      bus.is_on_road or bus.riders.size == 8
+    }
+  }
+}
+
 // Lets the crowd choose one by one, so each passenger sees the seats that those before her took.
 // Returns those who are left standing.
 pub fn board(edit buses: List<Bus>, crowd: [Waiting], calls: [Call?], round: Int) -> List<Waiting> {
@@ -37,8 +45,13 @@ pub fn board(edit buses: List<Bus>, crowd: [Waiting], calls: [Call?], round: Int
     }
   }
 
+  // Nobody is left standing while a bus that suits her has room, unless she shuns it.
+  claim every waiting in result { has_no_bus(waiting, buses, calls) }
+
   var standing = List<Waiting>()
   for waiting in crowd {
+    invariant every earlier in standing { has_no_bus(earlier, buses, calls) }
+
     passenger = waiting.passenger
     empty_seats = buses.map(bus => bus.empty_seats())
     if passenger.choose_bay(calls, empty_seats, waiting.shunned) is some(bay) {
