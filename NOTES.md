@@ -5,9 +5,16 @@
 - May a conductor change a secret call? Here the first call of a round is final. Otherwise it would
   matter whether the change reached the server before or after the last rival's call.
 - Which round does a late or repeated call belong to? Here it's refused during the pause between
-  rounds. After the pause, or with `--pause 0s`, it counts for the round that's then open.
+  rounds. After the pause, it counts for the round that's then open. So with `--pause 0s`, rule 3
+  doesn't hold for a repeated call: it's refused if it comes before the last rival's move, and played
+  in the next round if it comes after. A least pause, or a round number in each call, would mend that.
 - Should a player who loses their connection get their bus back? Here they don't, since nothing
-  would show that it's the same player.
+  would show that it's the same player. One line of over 256 bytes loses it too.
+- Should strangers be able to hold a park? Here six silent connections keep one full for ever, even
+  `old`, and anyone who has joined can start its game. The alternatives are a time limit on silence
+  between games, and a password for a park.
+- Should a typing mistake before joining close the connection? Here it does, which keeps out other
+  protocols. The alternative is to allow a few.
 
 ## Rules that must always hold
 1. A passenger boards only a bus whose call she heard and whose route includes her stop.

@@ -23,8 +23,8 @@ Each player connects with any line-by-line client, such as `nc 127.0.0.1 7000`, 
 | `look`, `map`, `help`, `quit` | Shows the board, the routes or the rules, or leaves |
 
 The server's options are `--rounds 15`, `--round-time 45s`, `--pause 2s` (between rounds) and
-`--seed N`, which gives every game the same passengers. It saves nothing. It has no passwords or
-encryption, so anyone who can reach it can join a park that isn't playing.
+`--seed N`, which gives games with equally many players the same passengers. It saves nothing. It
+has no passwords or encryption, so anyone who can reach it can join a park that isn't playing.
 
 ## The rules
     park -+- nakawa -+- ntinda
@@ -78,8 +78,9 @@ encryption, so anyone who can reach it can join a park that isn't playing.
   the park the same, even as time runs out (src/park_order.stet). Playing a round depends on nothing
   but the game.
 - A round is due just when its time is up or no player who's still there can move, and advancing the
-  park then plays it. Neither moving nor leaving changes its deadline. Setting that deadline, and
-  that the server advances each park on time, are only tested.
+  park then ends it. Neither moving nor leaving changes its deadline. Setting that deadline, and
+  that the server advances each park on time, are only tested. So is the course of a game: that it
+  has all its rounds, and then its last trips.
 
 **Secrecy**
 - Whichever move a park accepts, it announces the same words. Until the round is played, what the
@@ -105,5 +106,6 @@ A proof covers the calls that return, and takes the map as it's written in src/r
   on a connection, and players who act at once, hang up or stop reading. test/run.stet plays 50
   games of six at once against the built server.
 
-Indexes and arithmetic that aren't proved safe are checked at run time. A failure there is meant to
-undo that one change while other parks carry on, but no test causes one. Nor does any fill the server.
+Indexes and arithmetic that aren't proved safe are checked at run time. A failure there undoes that
+one change, and other parks carry on. If it's in playing a round, that park is stuck until the server
+is restarted. No input is known to cause one, and no test does. Nor does any test fill the server.
