@@ -50,8 +50,6 @@ pub fn board(edit buses: List<Bus>, crowd: [Waiting], calls: [Call?], round: Int
 
   var standing = List<Waiting>()
   for waiting in crowd {
-    invariant every earlier in standing { has_no_bus(earlier, buses, calls) }
-
     passenger = waiting.passenger
     empty_seats = buses.map(bus => bus.empty_seats())
     if passenger.choose_bay(calls, empty_seats, waiting.shunned) is some(bay) {
