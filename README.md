@@ -108,4 +108,5 @@ A proof covers the calls that return, and takes the map as it's written in src/r
 
 Indexes and arithmetic that aren't proved safe are checked at run time. A failure there undoes that
 one change, and other parks carry on. If it's in playing a round, that park is stuck until the server
-is restarted. No input is known to cause one, and no test does. Nor does any test fill the server.
+is restarted. No input is known to cause one, and no test does. A failure in asking whether a park is
+due would end the server, so that's proved not to fail. No test fills the server.

@@ -214,6 +214,9 @@ pub fn Park.is_due(self, now: MonotonicTime) -> Bool {
       and (now >= current.phase_ends
         or (current.phase is :calling and current.has_all_moves(@members))))
 
+  // The clock asks this of all parks together, so a panic here would end the whole server.
+  claim never panics
+
   sitting = @sitting else return false
   now >= sitting.phase_ends or (sitting.phase is :calling and sitting.awaited(@members).is_empty())
 }
