@@ -17,7 +17,7 @@ data Options is cli.Cli {
   rounds: RoundCount = 15,      // how many rounds a game has
   round_time: RoundTime = 45s,  // how long conductors have to make a move
   pause: Pause = 2s,            // the gap between rounds
-  seed: Int?,                   // gives every game the same passengers
+  seed: Int?,                   // gives games of one size the same passengers
 }
 
 // The exit code is 2 for a bad option, and 1 for any other failure.

@@ -24,7 +24,7 @@ pub shared port Shared = SharedState<State>
 // A park exists for as long as it has members, and each member has an outbox.
 pub type State {
   schedule: Schedule,
-  seed: Int?,  // If it's set, every game gets the same passengers.
+  seed: Int?,  // If it's set, games of one size get the same passengers.
   parks: Table<Name, Park> = Table(),
   outboxes: Outboxes = Table(),
 }
