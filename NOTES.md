@@ -13,6 +13,8 @@
 - Should strangers be able to hold a park? Here six silent connections keep one full for ever, even
   `old`, and anyone who has joined can start its game. The alternatives are a time limit on silence
   between games, and a password for a park.
+- Should one address be limited to a few connections? Here it can take nearly all of the server's,
+  and keep them by joining parks. A limit would also turn away a club that shares one address.
 - Should a typing mistake before joining close the connection? Here it does, which keeps out other
   protocols. The alternative is to allow a few.
 
