@@ -44,6 +44,7 @@ pub fn either_order_will_do(
       one.game.noted_move(bay) == other.game.noted_move(bay)
     }
 
+  // Only the moves have changed, and each bay has the same one, so the games are the same.
   prove a_first.sitting is some(one)
     and b_first.sitting is some(other)
     and identical(one.game, other.game)
