@@ -9,13 +9,11 @@ import ./routes { Stop }
 
 with scenarios
 
-fn with_server(scenario: fn()) {
-  scenarios.run(
-    main,
-    settings: ["--listen", "127.0.0.1:8090", "--rounds", "3", "--seed", "7"],
-    scenario,
-  )
+fn with_options(options: [Str], scenario: fn()) {
+  scenarios.run(main, settings: ["--listen", "127.0.0.1:8090", "--seed", "7"] + options, scenario)
 }
+
+fn with_server(scenario: fn()) { with_options(["--rounds", "3"], scenario) }
 
 // Sends text on the named connection, which stays open, and returns what arrives soon afterward.
 fn send(connection: Str, text: Str) -> Text {
@@ -323,6 +321,36 @@ test "the last caller's repeated call isn't taken for the next round" {
     expect reply.ends_with("Sorry: that round is over. Wait for the next.\n")
     wait(3s)
     expect send("old cy", "look\n").ends_with("call DESTINATION FARE LOUDNESS, or rest.\n")
+  })
+}
+
+// Starts a game of three on connections that have the players' names, and returns what ann sees.
+fn join_and_start() -> Text {
+  for name in names { _ = send(name, "join {name}\n") }
+  opening = send("ann", "start\n")
+  _ = receive("bob") + receive("cy")
+  opening
+}
+
+// Ends a move in the way that the last prompt in `seen` asks for.
+fn as_prompted(move: Str, seen: Str) -> Text {
+  prompt = seen.lines().last_where(line => line.starts_with("Your move"))
+  ending = prompt?.cut_text("or rest").1 else panic("there's no prompt")
+  "{move.trim()}{ending.trim_suffix(".")}\n"
+}
+
+test "with no pause, a call that's repeated isn't played in the next round" {
+  senders = each(["ann", "bob", "ann", "cy"], ["ann", "bob", "cy", "ann"])
+  with_options(["--pause", "0s"], () => {
+    opening = join_and_start()
+    for name in senders {
+      _ = send(name, as_prompted(if name == "ann" { "call mukono 4 2" } else { "rest" }, opening))
+    }
+
+    seen = receive("bob")
+    expect outcome_in(seen).contains("heard to the middle: 3 climb on.")
+    for name in names { _ = send(name, as_prompted("rest", seen)) }
+    expect outcome_in(receive("bob")).contains("ann is silent.")
   })
 }
 
