@@ -354,6 +354,55 @@ test "with no pause, a call that's repeated isn't played in the next round" {
   })
 }
 
+table Gap | pause: Duration {
+  no_gap  | 0s
+  instant | 1ms
+  short   | 999ms
+  second  | 1s
+  usual   | 2s
+}
+
+// One copy of a player's move, which arrives this long after the one before.
+data Delivery { bay: Bay, after_ms: Delay }
+
+type Bay = Int where 0 <= it < 3
+type Delay = Int where 0 <= it <= 3000
+type Deliveries = List<Delivery> where it.size <= 6
+
+// What happens in the first two rounds, if all that arrives is these copies of round 1's moves.
+fn outcomes_of(gap: Gap, moves: [Move], deliveries: [Delivery]) -> List<Text> {
+  var story = ""
+  with_options(["--pause", "{gap.pause}"], () => {
+    opening = join_and_start()
+    lines = moves.map(move => {
+      line = line_for(move)
+      if gap.pause < 1s { as_prompted(line, opening) } else { "{line.trim()} round 1\n" }
+    })
+
+    for delivery in deliveries {
+      wait(Duration.from_ms(delivery.after_ms))
+      reply = send(names[delivery.bay], lines[delivery.bay])
+      if delivery.bay == 0 { story.add(reply) }
+    }
+
+    wait(50s)
+    story.add(receive("ann"))
+  })
+
+  story.split_text("=== Round").list().first_items(2).map(round => outcome_in(round))
+}
+
+test "a round's moves come out the same in any order, however often repeated, with any pause" (
+  gap: Gap,
+  moves: [Move; 3],
+  early: Deliveries,
+  late: Deliveries,
+) {
+  set_time_limit(120s)
+  once_each = List.filled_by(3, bay => Delivery { bay, after_ms: 0 })
+  expect outcomes_of(gap, moves, early + once_each + late) == outcomes_of(gap, moves, once_each)
+}
+
 test "a round waits 45 seconds for a quiet player, and not at all for one who hangs up" {
   with_server(() => {
     start_game("old")
