@@ -4,10 +4,6 @@
 - The spec gives no map, no numbers and no ending. They are chosen here, and README.md lists them.
 - May a conductor change a secret call? Here the first call of a round is final. Otherwise it would
   matter whether the change reached the server before or after the last rival's call.
-- Which round does a late or repeated call belong to? Here it's refused during the pause between
-  rounds. After the pause, it counts for the round that's then open. So with `--pause 0s`, rule 3
-  doesn't hold for a repeated call: it's refused if it comes before the last rival's move, and played
-  in the next round if it comes after. A least pause, or a round number in each call, would mend that.
 - Should a player who loses their connection get their bus back? Here they don't, since nothing
   would show that it's the same player. One line of over 256 bytes loses it too.
 - Should strangers be able to hold a park? Here six silent connections keep one full for ever, even
@@ -21,12 +17,15 @@
 ## Rules that must always hold
 1. A passenger boards only a bus whose call she heard and whose route includes her stop.
 2. No bus holds more riders than seats, and no bus leaves until it's full.
-3. The order in which secret calls reach the server never changes who boards.
+3. The order in which secret calls reach the server never changes who boards. Moves that name the
+   open round board the same passengers in whatever order they arrive, however often each is
+   repeated, with any pause.
 4. Nobody learns my call before the round is played.
 5. A rider pays once, when she reaches her stop, and pays the fare that she boarded for.
 6. Nobody shouts with voice that they don't have.
 7. A player who goes quiet, hangs up or stops reading can't hold up a round past its time.
 8. A player's move goes to their own bus, whoever has left.
+9. A move that names a round is played in that round or not at all.
 
 ## Other rules that a player would notice
 - Three passengers for each bus arrive in each round, and a third of them are a party for one stop.
@@ -41,6 +40,11 @@
 - The others are told that you've moved, but not whether you called or rested.
 - A move that arrives when its round's time is up is refused. The round's outcome, or the next round,
   can come up to a quarter of a second late.
+- A move is refused for the first of these that applies: it can't be read, no game has started, the
+  round is over, it names the wrong round or has to name one, the bus is on the road, the player has
+  moved, or there's too little voice. A refusal costs nothing, and nobody else is told.
+- Anything after `round` but one number from 1 up, that fits in 64 bits, gets "a round is a number
+  from 1 up". That doesn't close even a visitor's connection.
 - Conductors with equal takings share a place.
 - Nobody can join a park during its game. Afterward, those who are still there can start another.
 - The bus of a player who leaves stays in the game and in the result, with a silent conductor. A call

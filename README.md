@@ -20,6 +20,7 @@ Each player connects with any line-by-line client, such as `nc 127.0.0.1 7000`, 
 | `start` | Starts the game, once three to six players are there |
 | `call DESTINATION FARE LOUDNESS` | Your secret move. The fare and the loudness are each 1 to 9 |
 | `rest` | Stays silent for this round |
+| `call mukono 4 5 round 2`, `rest round 2` | The same moves, for that round and no other |
 | `look`, `map`, `help`, `quit` | Shows the board, the routes or the rules, or leaves |
 
 The server's options are `--rounds 15`, `--round-time 45s`, `--pause 2s` (between rounds) and
@@ -34,6 +35,10 @@ has no passwords or encryption, so anyone who can reach it can join a park that 
 
 - **Rounds.** A round is played when every conductor in the park has moved, or when its time is up.
   A move can't be taken back, and making none is a rest.
+- **Naming the round.** A move that ends with `round N` is refused if another round is open, and
+  isn't kept for later. With a `--pause` under 1s, every move has to name its round, and the prompt
+  shows how. Otherwise you may leave it out, but such a move counts for the round that's open when it
+  arrives. If it's late by more than the pause, that's a round whose board you haven't seen.
 - **Voice.** You start with 20, and a call costs its loudness. In each round that you don't call,
   you get 2 back, up to 20.
 - **The din.** A call's *reach* is its loudness less the din. The din is half of your rivals'

@@ -13,10 +13,19 @@ fn is_name(text: Str) -> Bool {
   1 <= text.size <= max_name_size and text.bytes.all(byte => byte is 'a'..='z' | '0'..='9')
 }
 
-pub type Command = help | map | quit | join(name: Name, park: Name) | in_park(ParkCommand)
-pub type ParkCommand = start | look | move(Move)
+pub type Round = Int where it >= 1
 
-pub type BadLine = not_a_command | bad_join | bad_call | bad_stop | bad_fare | bad_loudness
+pub type Command = help | map | quit | join(name: Name, park: Name) | in_park(ParkCommand)
+pub type ParkCommand = start | look | move(move: Move, round: Round?)
+
+pub type BadLine =
+  | not_a_command
+  | bad_join
+  | bad_call
+  | bad_stop
+  | bad_fare
+  | bad_loudness
+  | bad_round
 
 pub fn BadLine.explanation(self) -> Text {
   match self {
@@ -26,13 +35,15 @@ pub fn BadLine.explanation(self) -> Text {
     :bad_stop => "the destinations are {Stop.all.map(stop => stop.name).join(", ")}"
     :bad_fare => "a fare is from 1 to {max_fare}"
     :bad_loudness => "a loudness is from 1 to {max_loudness}"
+    :bad_round => "a round is a number from 1 up"
   }
 }
 
 // Case and extra spaces don't matter.
 pub fn parse_command(line: [u8]) -> Command fails BadLine {
   text = line.utf8_lossy().lower_ascii()
-  match text.words().list() {
+  words = text.words().list()
+  match words {
     ["help"] => :help
     ["map"] => :map
     ["quit"] => :quit
@@ -41,14 +52,22 @@ pub fn parse_command(line: [u8]) -> Command fails BadLine {
     ["join", ..] => fail BadLine.bad_join
     ["start"] => :in_park(:start)
     ["look"] => :in_park(:look)
-    ["rest"] => :in_park(:move(:rest))
-    ["call", stop, fare, loudness] => :in_park(:move(:call(parse_call(stop, fare, loudness))))
+    ["rest"] => :in_park(:move(:rest, none))
+    ["rest", "round", ..] => :in_park(:move(:rest, parse_round(words[2..])))
+    ["call", stop, fare, loudness] => :in_park(:move(:call(parse_call(stop, fare, loudness)), none))
+    ["call", stop, fare, loudness, "round", ..] =>
+      :in_park(:move(:call(parse_call(stop, fare, loudness)), parse_round(words[5..])))
     ["call", ..] => fail BadLine.bad_call
     else => fail BadLine.not_a_command
   }
 }
 
 fn parse_name(word: Str) -> Name fails BadLine { Name.of(word) else fail BadLine.bad_join }
+
+fn parse_round(words: [Str]) -> Round fails BadLine {
+  [word] = words else fail BadLine.bad_round
+  Round.of(word.to_int() else fail BadLine.bad_round) else fail BadLine.bad_round
+}
 
 fn parse_call(stop: Str, fare: Str, loudness: Str) -> Call fails BadLine {
   Call {

@@ -14,9 +14,21 @@ test "any bytes are either a command or explained" (line: [u8]) {
   _ = parse_command(line) catch e { expect not e.explanation().is_empty() }
 }
 
-test "every call can be typed" (call: Call) {
+test "every call can be typed" (call: Call, round: Round) {
   line = "call {call.destination.name} {call.fare} {call.loudness}"
-  expect parse_command(line) == :in_park(:move(:call(call)))
+  expect parse_command(line) == :in_park(:move(:call(call), none))
+  expect parse_command("{line} round {round}") == :in_park(:move(:call(call), round))
+}
+
+test "a rest may name its round" (round: Round) {
+  expect parse_command("rest") == :in_park(:move(:rest, none))
+  expect parse_command("REST  Round {round} ") == :in_park(:move(:rest, round))
+  expect parse_command("rest {round}") fails :not_a_command
+}
+
+test "a round is one number, from 1 up" {
+  number = each("", "0", "-1", "x", "1.5", "1 2", "1 round 1", "99999999999999999999")
+  expect parse_command("{each("rest", "call mukono 4 2")} round {number}") fails :bad_round
 }
 
 test "a bad call says which part is wrong" {

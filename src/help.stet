@@ -17,6 +17,8 @@ pub fn rules() -> Text {
       look, map, help, quit
 
     A fare is 1 to {max_fare}, and a loudness 1 to {max_loudness}. A move can't be taken back.
+    End a move with its round, as in: rest round 2, and it counts in no other.
+    You have to if the prompt shows it that way.
 
     VOICE     You start with {full_voice}, and a call costs its loudness. In a round when
               you don't call, you get {voice_regained} back.

@@ -16,7 +16,7 @@ data Options is cli.Cli {
   listen: net.Address,          // where players connect
   rounds: RoundCount = 15,      // how many rounds a game has
   round_time: RoundTime = 45s,  // how long conductors have to make a move
-  pause: Pause = 2s,            // the gap between rounds
+  pause: Pause = 2s,            // the gap between rounds; under 1s, moves end with "round N"
   seed: Int?,                   // gives games of one size the same passengers
 }
 

@@ -48,6 +48,7 @@ test "help gives the numbers that the game plays by" {
       "with 8 seats",
       "once 3 to 6 are there",
       "A fare is 1 to 9, and a loudness 1 to 9.",
+      "as in: rest round 2",
       "You start with 20,",
       "you get 2 back",
       "reach - 2 x fare - empty seats",
@@ -354,6 +355,63 @@ test "with no pause, a call that's repeated isn't played in the next round" {
   })
 }
 
+test "a repeat that names its round is told why it's refused" {
+  with_options(["--pause", "0s"], () => {
+    _ = join_and_start()
+    call = "call mukono 4 2 round 1\n"
+    _ = send("ann", call)
+    expect send("ann", call) == "Sorry: you've made your move for this round.\n"
+    for name in ["bob", "cy"] { _ = send(name, "rest round 1\n") }
+    _ = receive("ann")
+    expect send("ann", call) == "Sorry: this is round 2, not round 1.\n"
+    expect receive("cy") == ""
+  })
+}
+
+test "with a pause of under a second, a move has to name its round" {
+  with_options(["--pause", "999ms"], () => {
+    prompt = "call DESTINATION FARE LOUDNESS round 1, or rest round 1.\n"
+    expect join_and_start().ends_with(prompt) and send("ann", "look\n").ends_with(prompt)
+    expect send("ann", "rest\n") == "Sorry: end your move with round 1.\n"
+    expect receive("bob") == ""
+    expect send("ann", "REST Round 1\n") == "ann is ready. Waiting for bob, cy.\n"
+  })
+}
+
+test "with a pause of a second, a move needn't name its round" {
+  with_options(["--pause", "1s"], () => {
+    expect join_and_start().ends_with("call DESTINATION FARE LOUDNESS, or rest.\n")
+    expect send("ann", "rest\n") == "ann is ready. Waiting for bob, cy.\n"
+  })
+}
+
+test "a move for a round that isn't open yet isn't kept for it" {
+  with_server(() => {
+    for name in names { _ = send(name, "join {name}\n") }
+    expect send("ann", "rest round 1\n").ends_with("Sorry: no game has started.\n")
+    _ = send("ann", "start\n")
+    expect send("ann", "rest round 2\n") == "Sorry: this is round 1, not round 2.\n"
+    for name in names { _ = send(name, "rest\n") }
+    _ = receive("ann")
+    expect send("ann", "rest round 2\n") == "Sorry: that round is over. Wait for the next.\n"
+    wait(3s)
+    for name in ["bob", "cy"] { _ = send(name, "rest\n") }
+    expect receive("ann").ends_with("cy is ready. Waiting for ann.\n")
+  })
+}
+
+test "a bad round is explained, and closes neither a player's connection nor a visitor's" {
+  with_server(() => {
+    _ = join_and_start() + receive("visitor")
+    for connection in ["ann", "visitor"] {
+      for line in ["rest round\n", "rest round 0\n", "call mukono 4 2 round x\n"] {
+        reply = write_bytes(connection, line, 1s)
+        expect reply.bytes() == "Sorry: a round is a number from 1 up.\n" and not reply.is_closed()
+      }
+    }
+  })
+}
+
 table Gap | pause: Duration {
   no_gap  | 0s
   instant | 1ms
@@ -389,7 +447,9 @@ fn outcomes_of(gap: Gap, moves: [Move], deliveries: [Delivery]) -> List<Text> {
     story.add(receive("ann"))
   })
 
-  story.split_text("=== Round").list().first_items(2).map(round => outcome_in(round))
+  // Ann is also told why her own repeats are refused, which is no part of an outcome.
+  announced = story.lines().filter(line => not line.starts_with("Sorry:")).join("\n")
+  announced.split_text("=== Round").list().first_items(2).map(round => outcome_in(round))
 }
 
 test "a round's moves come out the same in any order, however often repeated, with any pause" (

@@ -2,7 +2,7 @@
 // `mail` what each player should be told.
 part park_order, park_secrecy
 
-import ./command { Name }
+import ./command { Name, Round }
 import ./game { Game, Move, PlayerCount, max_players, min_players }
 import ./narration
 
@@ -11,6 +11,9 @@ pub data Letter { to: Name, text: Text }
 // `pause` follows each round. Moves are refused during it, so that one that comes late, or twice,
 // isn't taken for a move in the next round.
 pub data Schedule { rounds: Int, round_time: Duration, pause: Duration }
+
+// A shorter pause can't be relied on to do that, so each move has to say which round it's for.
+fn Schedule.needs_named_rounds(self) -> Bool { @pause < 1s }
 
 // In a game, `names` has each bay's conductor, including any who have left since it began.
 type Sitting {
@@ -44,6 +47,8 @@ pub type Refusal =
   | too_few_players
   | no_game
   | between_rounds
+  | wrong_round(open: Int, named: Round)
+  | unnamed_round(open: Int)
   | bad_move(game.Refusal)
 
 pub fn Refusal.explanation(self) -> Text {
@@ -55,6 +60,8 @@ pub fn Refusal.explanation(self) -> Text {
     :too_few_players => "a game needs at least {min_players} conductors"
     :no_game => "no game has started"
     :between_rounds => "that round is over. Wait for the next"
+    :wrong_round(open, named) => "this is round {open}, not round {named}"
+    :unnamed_round(open) => "end your move with round {open}"
     :bad_move(:on_the_road) => "you're on the road"
     :bad_move(:already_moved) => "you've made your move for this round"
     :bad_move(:too_hoarse(voice)) => "you have only {voice} voice left"
@@ -139,8 +146,18 @@ pub fn Park.news_of_move(self, name: Name) -> List<Letter> {
   mail
 }
 
-pub fn Park.submit(edit self, name: Name, move: Move, now: MonotonicTime, edit mail: List<Letter>)
-    fails Refusal {
+// `round` is the round that the player said this move was for, if they did.
+pub fn Park.submit(
+  edit self,
+  name: Name,
+  move: Move,
+  round: Round?,
+  now: MonotonicTime,
+  edit mail: List<Letter>,
+) fails Refusal {
+  // A move that names a round is never taken for another.
+  claim if succeeds and round is some(named) { @open_round() == named }
+
   // The move goes to the bus that has this player's name, whoever has left, and to no other.
   claim if succeeds {
     old @sitting is some(before)
@@ -157,13 +174,18 @@ pub fn Park.submit(edit self, name: Name, move: Move, now: MonotonicTime, edit m
   claim if succeeds { mail == old mail + @news_of_move(name) }
   claim if fails { identical(self, old self) and mail == old mail }
 
-  // It's accepted just if the round is open and has time left, and their own bus can make it.
+  // It's accepted just if its round is open and has time left, and their own bus can make it.
   claim if old @sitting is some(before) {
     every bay, conductor in before.names {
       if conductor == name {
         succeeds
           == (before.phase is :calling
             and now < before.phase_ends
+            and (if round is some(named) {
+              named == before.game.round
+            } else {
+              before.schedule.pause >= 1s
+            })
             and before.game.is_awaited(bay)
             and if move is :call(call) { call.loudness <= before.game.voices[bay] })
       }
@@ -174,6 +196,9 @@ pub fn Park.submit(edit self, name: Name, move: Move, now: MonotonicTime, edit m
 
   // A round stays open until the park is advanced, which may be a little after its time is up.
   if sitting.phase is :pausing or now >= sitting.phase_ends { fail Refusal.between_rounds }
+  open = sitting.game.round
+  if round is some(named) and named != open { fail Refusal.wrong_round(open, named) }
+  if round is none and sitting.schedule.needs_named_rounds() { fail Refusal.unnamed_round(open) }
   if sitting.game.submit(sitting.bay_of(name), move) is some(reason) {
     fail Refusal.bad_move(reason)
   }
@@ -187,7 +212,8 @@ fn Sitting.view(self, member: Name, now: MonotonicTime) -> Text {
   bay = @bay_of(member)
   seconds = max((@phase_ends - now).ms(), 0).ceil_div(1000)
   prompt = if @game.is_awaited(bay) {
-    "Your move, {member}, within {seconds}s: call DESTINATION FARE LOUDNESS, or rest."
+    ending = if @schedule.needs_named_rounds() { " round {@game.round}" } else { "" }
+    "Your move, {member}, within {seconds}s: call DESTINATION FARE LOUDNESS{ending}, or rest{ending}."
   } else if @game.buses[bay].is_on_road {
     "You're on the road."
   } else {

@@ -21,9 +21,9 @@ fn Park.after(edit self, time: Duration) -> Text {
   mail.filter(letter => letter.to == "ann").map(letter => letter.text).join("")
 }
 
-fn Park.play(edit self, name: Name, move: Move) -> List<Letter> {
+fn Park.play(edit self, name: Name, move: Move, round: Round? = none) -> List<Letter> {
   var mail = List<Letter>()
-  @submit(name, move, Clock.monotonic(), edit mail)
+  @submit(name, move, round, Clock.monotonic(), edit mail)
   mail
 }
 
@@ -115,6 +115,7 @@ test "a conductor on the road is told so, can't move, and isn't waited for" {
     expect park.view("ann", Clock.monotonic()) == "The round is over. Wait a moment.\n"
   }
 
+  expect park.play("ann", :rest, 1) fails :wrong_round(_, 1)
   expect park.play("ann", :rest) fails :bad_move(:on_the_road)
   expect Refusal.bad_move(:on_the_road).explanation() == "you're on the road"
   expect park.play("bob", :rest)[0].text == "bob is ready. Waiting for cy.\n"
@@ -131,4 +132,30 @@ test "the next game has a bus for just those who are there" {
   board = park.after(0s)
   expect board.contains("  di                0     20  empty\n") and not board.contains("bob")
   expect park.play("di", shout)[0].text == "di is ready. Waiting for ann, cy.\n"
+}
+
+test "a move's round is looked at after the clock, and before its bus, and costs nothing" {
+  var park = park_of(["ann", "bob", "cy"])
+  (round, refusal) = each<(Round?, Refusal)>(
+    (2, :wrong_round(3, 2)),
+    (4, :wrong_round(3, 4)),
+    (none, :unnamed_round(3)),
+  )
+  expect park.play("ann", :rest, round) fails :no_game
+  park.start(Schedule { ..schedule, rounds: 5, pause: 0s }, 1, Clock.monotonic())
+  _ = park.after(0s)
+  roar: Move = :call(Call { destination: :nakawa, fare: 9, loudness: 9 })
+  for played in 1..=2 {
+    _ = park.play("ann", roar, Round(played))
+    _ = park.after(45s)
+  }
+
+  _ = park.play("bob", :rest, 3)
+  expect park.play("ann", roar, 3) fails :bad_move(:too_hoarse(2))
+  expect park.play("bob", roar, 3) fails :bad_move(:already_moved)
+  for name in [Name("ann"), "bob", "cy"] { expect park.play(name, roar, round) fails refusal }
+
+  expect park.play("ann", :rest, 3)[0].text == "ann is ready. Waiting for cy.\n"
+  _ = tasks.sleep(45s)
+  expect park.play("cy", :rest, round) fails :between_rounds
 }

@@ -3,12 +3,12 @@
 part of park
 
 // A player and the move that they send.
-pub data Sent { name: Name, move: Move }
+pub data Sent { name: Name, move: Move, round: Round? }
 
 // Returns whether the move is accepted.
 inline fn Park.accepts(edit self, sent: Sent, now: MonotonicTime) -> Bool {
   var mail = List<Letter>()
-  @submit(sent.name, sent.move, now, edit mail) catch _ { return false }
+  @submit(sent.name, sent.move, sent.round, now, edit mail) catch _ { return false }
   true
 }
 

@@ -23,20 +23,22 @@ pub fn move_is_not_told(
   name: Name,
   a_move: Move,
   b_move: Move,
+  a_round: Round?,
+  b_round: Round?,
   now: MonotonicTime,
 ) -> ProofOnly<Bool> {
   proved require differ_only_in_secrets(a, b)
   claim result
 
   var a_mail = List<Letter>(), b_mail = List<Letter>()
-  a.submit(name, a_move, now, edit a_mail) catch _ { return proof_only(true) }
-  b.submit(name, b_move, now, edit b_mail) catch _ { return proof_only(true) }
+  a.submit(name, a_move, a_round, now, edit a_mail) catch _ { return proof_only(true) }
+  b.submit(name, b_move, b_round, now, edit b_mail) catch _ { return proof_only(true) }
   prove differ_only_in_secrets(a, b)
   proof_only(a_mail == b_mail and differ_only_in_secrets(a, b))
 }
 
 // All that a player can do to a park. Add a case for each new method that answers one.
-pub type Action = join | leave | look | start(Schedule, Int) | move(Move)
+pub type Action = join | leave | look | start(Schedule, Int) | move(Move, Round?)
 
 inline fn Park.answer(
   edit self,
@@ -51,7 +53,7 @@ inline fn Park.answer(
       :leave => @leave(name, edit mail)
       :look => mail.push(Letter { to: name, text: @view(name, now) })
       :start(schedule, seed) => @start(schedule, seed, now)
-      :move(move) => @submit(name, move, now, edit mail)
+      :move(move, round) => @submit(name, move, round, now, edit mail)
     }
   } catch refusal {
     return refusal

@@ -89,7 +89,7 @@ pub fn State.leave(edit self, edit tx: Tx, player: Player) {
 pub fn State.run(edit self, edit tx: Tx, player: Player, command: ParkCommand) {
   // Unless a move ends the round, the park's news of it is all that anyone is sent.
   claim if succeeds
-      and command is :move(_)
+      and command is :move(_, _)
       and (old @parks).get(player.park) is some(before)
       and @parks.get(player.park) is some(after)
       and after.open_round() == before.open_round() {
@@ -105,12 +105,12 @@ pub fn State.run(edit self, edit tx: Tx, player: Player, command: ParkCommand) {
   match command {
     :start => park.start(@schedule, @seed else Random.below(Int.max_value()), now)
     :look => mail.push(Letter { to: player.name, text: park.view(player.name, now) })
-    :move(move) => park.submit(player.name, move, now, edit mail)
+    :move(move, round) => park.submit(player.name, move, round, now, edit mail)
   }
 
   // A move is accepted only in an open round, and only `advance` can close that round.
   spec moved = park
-  prove if command is :move(_) {
+  prove if command is :move(_, _) {
     moved.open_round() is not none
       and (old @parks).get(player.park) is some(before)
       and before.open_round() == moved.open_round()

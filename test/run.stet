@@ -13,7 +13,7 @@ const destinations = ["mukono", "entebbe", "ntinda", "nateete", "mukono", "enteb
 fn play(port: net.Port, park: Int, bay: Int) -> Text {
   socket = net.connect("127.0.0.1", port)
   socket.add("join p{bay} park{park}\n".bytes)
-  var story = "", unread = ""
+  var story = "", unread = "", round = 0
   loop {
     unread.add((socket.next() else panic("the server hung up")).utf8_lossy())
     (whole_lines, rest) = unread.cut_last('\n')
@@ -21,18 +21,19 @@ fn play(port: net.Port, park: Int, bay: Int) -> Text {
     for line in whole_lines.lines() {
       story.add("{line}\n")
       if line.ends_with(" wins.") or line.ends_with(" share the win.") { return story }
-      if reply_to(line, bay) is some(reply) { socket.add("{reply}\n".bytes) }
+      if line.starts_with("=== Round") { round += 1 }
+      if reply_to(line, bay, round) is some(reply) { socket.add("{reply}\n".bytes) }
     }
 
     unread = copy partial
   }
 }
 
-fn reply_to(line: Str, bay: Int) -> Text? {
+fn reply_to(line: Str, bay: Int, round: Int) -> Text? {
   is_last_to_join = line.starts_with("p{bay} pulls in") and line.count(",") == players_per_park - 1
   if is_last_to_join { return "start" }
-  if line.starts_with("Your move") { return "call {destinations[bay]} 4 5" }
-  if line.starts_with("Sorry: you have only") { return "rest" }
+  if line.starts_with("Your move") { return "call {destinations[bay]} 4 5 round {round}" }
+  if line.starts_with("Sorry: you have only") { return "rest round {round}" }
   if line.starts_with("Sorry") { panic("refused: {line}") }
   none
 }
