@@ -76,9 +76,12 @@ has no passwords or encryption, so anyone who can reach it can join a park that 
 
 **Moves and the clock**
 - A park gives a move to the bus that has its player's name, whoever has left, and to no other. It
-  accepts the move just if the round is open and has time left, that bus is in the park and hasn't
-  moved, and there's voice for it. That the server passes on the right name, move and time is only
-  tested.
+  accepts the move just if the round is open and has time left, the move names that round (or none,
+  with a pause of 1s or more), that bus is in the park and hasn't moved, and there's voice for it.
+  That the server passes on the right name, move, round and time is only tested.
+- A move that names a round is accepted in no other, and playing a round uses up its moves. Once it's
+  accepted, a repeat is refused and changes nothing for the rest of that game, whatever anyone does
+  and with any pause (src/park_order.stet). Which refusal it gets is only tested.
 - If two players' moves would each be accepted alone, both are accepted in either order, and leave
   the park the same, even as time runs out (src/park_order.stet). Playing a round depends on nothing
   but the game.

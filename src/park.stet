@@ -247,6 +247,13 @@ pub fn Park.is_due(self, now: MonotonicTime) -> Bool {
   now >= sitting.phase_ends or (sitting.phase is :calling and sitting.awaited(@members).is_empty())
 }
 
+spec fn Park.follows(self, earlier: Park) -> Bool {
+  after = @sitting else return true
+  before = earlier.sitting else return false
+  after.names == before.names
+    and (after.game.round > before.game.round or identical(after.game, before.game))
+}
+
 // Plays a round whose moves are in or whose time is up, and opens the next after the pause. Call it
 // after every change, and as time passes.
 pub fn Park.advance(edit self, now: MonotonicTime, edit mail: List<Letter>) {
@@ -258,7 +265,11 @@ pub fn Park.advance(edit self, now: MonotonicTime, edit mail: List<Letter>) {
     if @sitting is some(after) { after.game.round > before.game.round }
   }
 
+  // A game never goes back, and a round keeps its moves until it's played.
+  claim @follows(old self)
+
   while @is_due(now) {
+    invariant @follows(old self)
     invariant identical(self, old self)
       or if old @sitting is some(before) and before.phase is :calling and @sitting is some(after) {
         after.game.round > before.game.round

@@ -1,5 +1,5 @@
-// Proves that the order in which moves reach a park doesn't matter, with its clock running. Nothing
-// calls this code.
+// Proves that it doesn't matter in what order moves reach a park, or how often, with its clock
+// running. Nothing calls this code.
 part of park
 
 // A player and the move that they send.
@@ -49,4 +49,50 @@ pub fn either_order_will_do(
     and b_first.sitting is some(other)
     and identical(one.game, other.game)
   proof_only(identical(a_first, b_first))
+}
+
+// Whether this player's move for that round is behind them, as it is once the game has ended.
+pub spec fn Park.has_had_turn(self, name: Name, round: Int) -> Bool {
+  sitting = @sitting else return true
+  sitting.game.round > round
+    or (sitting.game.round == round and every bay, conductor in sitting.names {
+      if conductor == name { sitting.game.noted_move(bay) is not none }
+    })
+}
+
+// A move that names its round takes its player's turn, and after that a repeat does nothing.
+pub fn a_turn_is_taken_once(
+  park: Park,
+  name: Name,
+  move: Move,
+  round: Round,
+  now: MonotonicTime,
+) -> ProofOnly<Bool> fails nothing {
+  claim result
+
+  var after = park
+  if after.accepts(Sent { name, move, round }, now) {
+    proof_only(not park.has_had_turn(name, round) and after.has_had_turn(name, round))
+  } else {
+    proof_only(identical(after, park))
+  }
+}
+
+// Nothing that anyone does in that game, and no passing of time, brings the turn back.
+pub fn a_turn_stays_taken(
+  take park: Park,
+  name: Name,
+  round: Round,
+  actor: Name,
+  action: Action,
+  now: MonotonicTime,
+) -> ProofOnly<Bool> fails nothing {
+  proved require park.has_had_turn(name, round)
+  claim result
+
+  if park.sitting is none { return proof_only(true) }
+  var mail = List<Letter>()
+  _ = park.answer(actor, action, now, edit mail)
+  park.advance(now, edit mail)
+  proof_only(park.has_had_turn(name, round))
 }
