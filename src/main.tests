@@ -611,6 +611,16 @@ test "ten minutes of silence closes a visitor's connection" {
   })
 }
 
+test "six silent players hold a park for ten minutes, and no longer" {
+  with_server(() => {
+    for at in 0..6 { _ = send("p{at}", "join p{at}\n") }
+    wait(9m + 55s)
+    expect send("ann", "join ann\n").contains("that park is full")
+    wait(10s)
+    expect send("ann", "join ann\n") == "ann pulls in. Here: ann. Waiting for 2 more.\n"
+  })
+}
+
 test "a player may wait a day for others, even in the middle of a line" {
   (typed, rest) = each(("", "look\n"), ("lo", "ok\n"))
   with_server(() => {
