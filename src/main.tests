@@ -184,9 +184,9 @@ test "calls that arrive at once, in any order, board the same passengers" {
   })
 }
 
-fn wait_until(since: Checkpoint, time: Duration) {
-  wait(time - Duration.from_ms(checkpoint().at - since.at))
-}
+fn time_since(since: Checkpoint) -> Duration { Duration.from_ms(checkpoint().at - since.at) }
+
+fn wait_until(since: Checkpoint, time: Duration) { wait(time - time_since(since)) }
 
 // What happens in round 1 if these players call 10 ms apart, starting this long after it opened.
 fn outcome_of_calls(callers: [Str], after: Duration) -> Text {
@@ -618,6 +618,56 @@ test "six silent players hold a park for ten minutes, and no longer" {
     expect send("ann", "join ann\n").contains("that park is full")
     wait(10s)
     expect send("ann", "join ann\n") == "ann pulls in. Here: ann. Waiting for 2 more.\n"
+  })
+}
+
+// What can happen while ann sits in a park, and how many minutes after the last thing.
+data Incident { kind: IncidentKind, after: Minutes }
+
+type IncidentKind = types(Probe) | types_blank | types_no_newline | passerby | game_starts
+type Minutes = Int where 1 <= it <= 9
+type Incidents = List<Incident> where it.size <= 5
+
+// Waits for the goodbye to a silent client, and returns how long after `since` it came.
+fn time_of_drop(connection: Str, since: Checkpoint) -> Duration {
+  reply = write_bytes_until(connection, "", 30m, _ => false)
+  expect reply.bytes().ends_with("You were silent for too long. Goodbye.\n") and reply.is_closed()
+  time_since(since)
+}
+
+test "a player is dropped just when their idle time is up, whatever goes on" (
+  incidents: Incidents,
+) {
+  set_time_limit(120s)
+  game_time = 10m + 30s
+  with_options(["--rounds", "1", "--round-time", "630s", "--pause", "0s"], () => {
+    since = checkpoint()
+    _ = send("ann", "join ann\n")
+    var now = 0s, last_line = 0s, game_ends = 0s
+    for incident in incidents {
+      now += 1m * incident.after
+      if now >= max(last_line, game_ends) + 10m { break }
+      wait_until(since, now)
+      match incident.kind {
+        :types(probe) => _ = send("ann", "{probe.name}\n")
+        :types_blank => _ = send("ann", "\n")
+        :types_no_newline => _ = send("ann", " ")
+        :passerby => _ = send("bob", "join bob\nquit\n")
+        :game_starts if now < game_ends => {}
+        :game_starts => {
+          for name in ["bob", "cy"] { _ = send(name, "join {name}\n") }
+          game_ends = time_since(since) + game_time
+          _ = send("bob", "start\nquit\n") + send("cy", "quit\n")
+        }
+      }
+
+      if incident.kind is :types(_) | :types_blank { last_line = now }
+      expect not receive("ann").contains("Goodbye")
+    }
+
+    deadline = max(last_line, game_ends) + 10m
+    expect deadline <= time_of_drop("ann", since) <= deadline + 1s
+    expect send("other", "join ann\n").contains("Here: ann. Waiting for 2 more.")
   })
 }
 
