@@ -6,9 +6,6 @@
   matter whether the change reached the server before or after the last rival's call.
 - Should a player who loses their connection get their bus back? Here they don't, since nothing
   would show that it's the same player. One line of over 256 bytes loses it too.
-- Should strangers be able to hold a park? Here six silent connections keep one full for ever, even
-  `old`, and anyone who has joined can start its game. The alternatives are a time limit on silence
-  between games, and a password for a park.
 - Should one address be limited to a few connections? Here it can take nearly all of the server's,
   and keep them by joining parks. A limit would also turn away a club that shares one address.
 - Should a typing mistake before joining close the connection? Here it does, which keeps out other
@@ -26,6 +23,7 @@
 7. A player who goes quiet, hangs up or stops reading can't hold up a round past its time.
 8. A player's move goes to their own bus, whoever has left.
 9. A move that names a round is played in that round or not at all.
+10. Nobody is dropped for silence during a game, or before their idle time is up.
 
 ## Other rules that a player would notice
 - Three passengers for each bus arrive in each round, and a third of them are a party for one stop.
@@ -51,8 +49,11 @@
   that they had already made stands. A park is forgotten when its last player leaves.
 - Names of players and parks are 1 to 12 letters (a to z) or digits. Case never matters.
 - A connection is closed for a line of over 256 bytes, or for falling 64 KB behind or reading nothing
-  of what's waiting for a minute. Before joining, it's also closed for a line that's no command, or
-  after ten minutes of silence. A player who has joined may be silent for any time.
+  of what's waiting for a minute. Before joining, it's also closed for a line that's no command.
+- Part of a line doesn't end a player's silence, though it does a visitor's. A player whose idle time
+  is up stays if their line arrives, or their game starts, in the next tenth of a second.
+- While a client is too far behind to be sent anything, their lines aren't read. So they aren't
+  dropped for silence until they catch up, but only for reading nothing for a minute.
 - If a line closes the connection, the reply ends with "Goodbye." A connection that begins as HTTP,
   TLS or STUN does is closed with no reply.
 - Without `--seed`, each game gets its own passengers.

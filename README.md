@@ -23,9 +23,16 @@ Each player connects with any line-by-line client, such as `nc 127.0.0.1 7000`, 
 | `call mukono 4 5 round 2`, `rest round 2` | The same moves, for that round and no other |
 | `look`, `map`, `help`, `quit` | Shows the board, the routes or the rules, or leaves |
 
-The server's options are `--rounds 15`, `--round-time 45s`, `--pause 2s` (between rounds) and
-`--seed N`, which gives games with equally many players the same passengers. It saves nothing. It
-has no passwords or encryption, so anyone who can reach it can join a park that isn't playing.
+The server's options are `--rounds 15`, `--round-time 45s`, `--pause 2s` (between rounds),
+`--idle-time 10m` and `--seed N`, which gives games with equally many players the same passengers.
+
+While your park has no game, or before you join one, you're disconnected once you've been silent for
+the idle time, which has to be over 0s. That counts from your own last line, even a blank or refused
+one, or from the end of your park's last game if that's later. During a game, you may be silent for
+any time.
+
+The server saves nothing. It has no passwords or encryption, so anyone who can reach it can join a
+park that isn't playing.
 
 ## The rules
     park -+- nakawa -+- ntinda
@@ -90,6 +97,11 @@ has no passwords or encryption, so anyone who can reach it can join a park that 
   that the server advances each park on time, are only tested. So is the course of a game: that it
   has all its rounds, and then its last trips.
 
+**Silence**
+- A park says that a player's idle time is up just if it has no game, and both their last line and the
+  end of its last game are at least that long ago. Joining and leaving don't move that end. Noting
+  when a line came, dropping the player then and no sooner, and timing a visitor are only tested.
+
 **Secrecy**
 - Whichever move a park accepts, it announces the same words. Until the round is played, what the
   move was makes no difference to the park's answer to any join, leave, look, start or move,
@@ -110,6 +122,9 @@ A proof covers the calls that return, and takes the map as it's written in src/r
 - **Secrecy on the wire.** The same scene is run with a call and with a rest, and every byte that the
   others receive is compared. Each of the 648 possible calls is also made, and a rival has to get
   the same one line.
+- **Repeats and silence on the wire.** A round's moves are sent in random orders, with random repeats,
+  delays and pauses, and two rounds have to come out the same. A player sits through random lines,
+  passersby and games, and has to be dropped in the second after her idle time is up.
 - **Everything else around the game:** reading commands, the seed and the default schedule, the limits
   on a connection, and players who act at once, hang up or stop reading. test/run.stet plays 50
   games of six at once against the built server.

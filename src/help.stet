@@ -30,6 +30,9 @@ pub fn rules() -> Text {
               call a route that misses her stop.
     THE ROAD  A bus makes one stop each round, so a far destination offers more
               passengers but keeps you away for longer.
+    SILENCE   Outside a game, you're disconnected if you type nothing for the
+              server's idle time, which is 10 minutes by default. Any line will
+              do, even a blank one. In a game, you may be silent for any time.
 
     """
 }

@@ -53,6 +53,7 @@ test "help gives the numbers that the game plays by" {
       "you get 2 back",
       "reach - 2 x fare - empty seats",
       "haven't left 2 to 4 rounds later",
+      "disconnected if you type nothing for",
     ] {
       expect help.contains(rule)
     }
@@ -671,9 +672,110 @@ test "a player is dropped just when their idle time is up, whatever goes on" (
   })
 }
 
-test "a player may wait a day for others, even in the middle of a line" {
+test "blank lines keep a player's place, and they see the silent ones go home" {
+  with_options(["--idle-time", "2s"], () => {
+    since = checkpoint()
+    _ = tasks.map_index(6, at => send("p{at}", "join p{at}\n"))
+    expect send("seventh", "join ann\n").contains("that park is full")
+    var seen = ""
+    for beat in 1..=6 {
+      wait_until(since, 500ms * beat)
+      seen.add(send("p5", "\n"))
+    }
+
+    for at in 0..5 {
+      expect receive("p{at}").ends_with("You were silent for too long. Goodbye.\n")
+      expect seen.contains("p{at} has gone home.\n")
+    }
+
+    expect send("newcomer", "join ann\n").contains("Here: p5, ann.")
+  })
+}
+
+test "neither others' coming and going nor part of a line keeps a silent player" {
+  is_trickling = each(false, true)
+  gap = each(60ms, 500ms)
+  with_options(["--idle-time", "2s"], () => {
+    since = checkpoint()
+    var seen = send("ann", "join ann\n")
+    while not seen.contains("Goodbye") and time_since(since) < 4s {
+      wait(gap)
+      _ = write_bytes("bob at {time_since(since)}", "join bob\nquit\n", 0s)
+      seen.add(send("ann", if is_trickling { "l" } else { "" }))
+    }
+
+    expect seen.contains("bob has gone home.")
+    expect seen.ends_with("You were silent for too long. Goodbye.\n")
+    expect 2s <= time_since(since) <= 3s
+  })
+}
+
+test "players may be silent all through a game, and their idle time starts at its result" {
+  with_options(
+    ["--idle-time", "2s", "--rounds", "1", "--round-time", "5s", "--pause", "1s"],
+    () => {
+      _ = join_and_start()
+      _ = tasks.map(names, name => {
+        story = write_bytes_until(name, "", 10s, reply => reply.bytes().contains("share the win."))
+        expect story.bytes().ends_with("Here: ann, bob, cy. Anyone may type start.\n")
+        expect 2s <= time_of_drop(name, checkpoint()) <= 3s
+      })
+    },
+  )
+}
+
+test "a game that starts as a player's idle time runs out has them all through, or not at all" {
+  start_at = 1900ms + 25ms * each(0..12)
+  with_options(["--idle-time", "2s"], () => {
+    since = checkpoint()
+    _ = send("ann", "join ann\n")
+    wait(1s)
+    for name in ["bob", "cy"] { _ = send(name, "join {name}\n") }
+    wait_until(since, start_at)
+    has_started = send("cy", "start\n").contains("=== Round 1")
+    wait(10s)
+    expect has_started == not receive("ann").contains("Goodbye")
+  })
+}
+
+test "a player who types while their replies are held up isn't taken for silent" {
+  with_options(["--idle-time", "20s"], () => {
+    _ = send("ann", "join ann\n")
+    help = send("ann", "help\n")
+
+    // Her connection holds 64 KB, so the last one or two of these replies don't fit.
+    count = (64 << 10) / help.size + each(1, 2)
+    _ = write_bytes("ann", "help\n".repeat(count), 0s)
+    wait(30s)
+
+    // A scene can't type without reading. But her line is there when the send ends, and the server
+    // can't tell for how long it has been.
+    expect send("ann", "\n") == help.repeat(count)
+    expect send("ann", "look\n") == "Here: ann. Waiting for 2 more.\n"
+  })
+}
+
+test "the idle time is a visitor's too" {
+  with_options(["--idle-time", "2s"], () => {
+    _ = receive("visitor")
+    wait(1s)
+    since = checkpoint()
+    _ = send("visitor", "map\n")
+    expect 2s <= time_of_drop("visitor", since) <= 3s
+  })
+}
+
+test "--help covers rounds and the idle time, which has to be over 0s" {
+  scenarios.run(main, autostart: false, () => {
+    usage = scenarios.run_command("--help").stdout
+    expect usage.contains("round N") and usage.contains("--idle-time")
+    expect scenarios.run_command("--listen 127.0.0.1:8090 --idle-time 0s").exit_code == 2
+  })
+}
+
+test "with a long idle time, a player may wait a day for others, even in the middle of a line" {
   (typed, rest) = each(("", "look\n"), ("lo", "ok\n"))
-  with_server(() => {
+  with_options(["--idle-time", "25h"], () => {
     _ = send("ann", "join ann\n{typed}")
     wait(24h)
     expect send("ann", rest) == "Here: ann. Waiting for 2 more.\n"

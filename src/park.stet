@@ -30,7 +30,11 @@ type Sitting {
 
 type Phase = calling | pausing
 
-pub type Park { pub readonly members: List<Name> = [], sitting: Sitting? = none }
+pub type Park {
+  pub readonly members: List<Name> = [],
+  sitting: Sitting? = none,
+  last_game_ended: MonotonicTime = MonotonicTime.distant_past(),
+}
   claim @members.size <= max_players
   claim every a, member in @members {
     every b in 0..a { @members[b] != member }
@@ -81,6 +85,8 @@ fn Park.describe_lobby(self) -> Text {
 }
 
 pub fn Park.join(edit self, name: Name, edit mail: List<Letter>) fails Refusal {
+  claim @last_game_ended == old @last_game_ended
+
   if @sitting is not none { fail Refusal.game_under_way }
   if @members.has(name) { fail Refusal.name_taken }
   if @members.size >= max_players { fail Refusal.park_full }
@@ -91,7 +97,7 @@ pub fn Park.join(edit self, name: Name, edit mail: List<Letter>) fails Refusal {
 // Their bus stays in the game, with a silent conductor whom no round waits for.
 pub fn Park.leave(edit self, name: Name, edit mail: List<Letter>) {
   // Nobody's bay changes, a move that they made stands, and the round gets no more time.
-  claim identical(@sitting, old @sitting)
+  claim identical(self, Park { ..old self, members: @members })
   claim @members == (old @members).filter(member => member != name)
 
   @members.retain(member => member != name)
@@ -227,6 +233,23 @@ pub fn Park.view(self, member: Name, now: MonotonicTime) -> Text {
   if @sitting is some(sitting) { sitting.view(member, now) } else { @describe_lobby() }
 }
 
+// How much longer a member may stay silent, if their last line came at `last_line`.
+pub fn Park.idle_time_left(
+  self,
+  idle_time: Duration,
+  last_line: MonotonicTime,
+  now: MonotonicTime,
+) -> Duration {
+  // It runs out just if there's no game, and both their line and the last game are that long ago.
+  claim if idle_time > 0s {
+    (result <= 0s)
+      == (@sitting is none and now - last_line >= idle_time and now - @last_game_ended >= idle_time)
+  }
+
+  if @sitting is not none { return forever }
+  idle_time - (now - max(last_line, @last_game_ended))
+}
+
 // The round that's open for moves, if one is.
 pub spec fn Park.open_round(self) -> Int? {
   if @sitting is some(sitting) and sitting.phase is :calling { sitting.game.round } else { none }
@@ -267,6 +290,8 @@ pub fn Park.advance(edit self, now: MonotonicTime, edit mail: List<Letter>) {
 
   // A game never goes back, and a round keeps its moves until it's played.
   claim @follows(old self)
+  claim @last_game_ended
+    == if old @sitting is not none and @sitting is none { now } else { old @last_game_ended }
 
   while @is_due(now) {
     invariant @follows(old self)
@@ -281,6 +306,7 @@ pub fn Park.advance(edit self, now: MonotonicTime, edit mail: List<Letter>) {
       :pausing if sitting.game.is_over() => {
         announce(@members, sitting.finish(), edit mail)
         @sitting = none
+        @last_game_ended = now
         announce(@members, "\n{@describe_lobby()}", edit mail)
       }
       :pausing => {

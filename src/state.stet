@@ -24,6 +24,7 @@ pub shared port Shared = SharedState<State>
 // A park exists for as long as it has members, and each member has an outbox.
 pub type State {
   schedule: Schedule,
+  idle_time: Duration,
   seed: Int?,  // If it's set, games of one size get the same passengers.
   parks: Table<Name, Park> = Table(),
   outboxes: Outboxes = Table(),
@@ -34,8 +35,8 @@ fn State.visit_tables(edit self, edit visitor: Visitor) {
   @outboxes.visit(edit visitor)
 }
 
-pub fn new(schedule: Schedule, seed: Int?) -> SharedState<State> {
-  shared_state.new(State { schedule, seed }, State.visit_tables)
+pub fn new(schedule: Schedule, idle_time: Duration, seed: Int?) -> SharedState<State> {
+  shared_state.new(State { schedule, idle_time, seed }, State.visit_tables)
 }
 
 pub fn State.tell(edit self, edit tx: Tx, player: Player, text: Str) {
@@ -67,6 +68,15 @@ pub fn State.has_output(self, player: Player) -> Bool { @outboxes.at(player).tex
 
 pub fn State.take_outbox(edit self, player: Player) -> Outbox {
   replace(edit @outboxes.at_to_edit(player), Outbox {})
+}
+
+pub fn State.idle_time_left(
+  self,
+  player: Player,
+  last_line: MonotonicTime,
+  now: MonotonicTime,
+) -> Duration {
+  @parks.at(player.park).idle_time_left(@idle_time, last_line, now)
 }
 
 pub fn State.join(edit self, edit tx: Tx, player: Player) {

@@ -1,7 +1,8 @@
 const ann = Player { park: "old", name: "ann" }
 
 fn state_with_ann() -> State {
-  var state = State { schedule: Schedule { rounds: 3, round_time: 45s, pause: 2s }, seed: 1 }
+  schedule = Schedule { rounds: 3, round_time: 45s, pause: 2s }
+  var state = State { schedule, idle_time: 10m, seed: 1 }
   var tx = Tx.for_test()
   state.join(edit tx, ann) catch _ { panic("ann couldn't join") }
   state

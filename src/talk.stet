@@ -9,13 +9,16 @@ import ./routes
 import ./state { Player, Shared }
 
 const max_line_size = 256
+const last_chance = 100ms  // how long to listen for a line before dropping a silent player
 
-pub const options: listener.Options = listener.Options {
-  files_per_connection: 0,
-  memory_per_connection: 128 << 10,  // an outbox, and the one before it that's being sent
-  idle_timeout: 10m,                 // for a visitor, who may be reading the rules
-  shutdown_timeout: 4s,
-  limits: tasks.Limits { cpu: :per_slice(10s), memory: 1 << 20 },
+pub fn options(idle_time: Duration) -> listener.Options {
+  listener.Options {
+    files_per_connection: 0,
+    memory_per_connection: 128 << 10,  // an outbox, and the one before it that's being sent
+    idle_timeout: idle_time,           // for a visitor
+    shutdown_timeout: 4s,
+    limits: tasks.Limits { cpu: :per_slice(10s), memory: 1 << 20 },
+  }
 }
 
 const greeting = "Welcome to Leaving When Full. Type join NAME to play, or help for the rules.\n"
@@ -36,7 +39,7 @@ pub fn handle_connection(edit connection: listener.Connection) {
   connection.send(greeting)
   membership = serve_visitor(edit connection) else return
 
-  // A player may wait long for others. Keepalive drops a dead one.
+  // `wait_for_activity` times a player's silence. During a game, keepalive drops a dead one.
   connection.idle_timeout = forever
   serve_player(edit connection, membership.player)
 }
@@ -81,17 +84,19 @@ fn serve_visitor(edit connection: listener.Connection) -> Membership? {
 
 // Replies go through the outbox too, which keeps them in order with the park's announcements.
 fn serve_player(edit connection: listener.Connection, player: Player) {
+  var last_line = Clock.monotonic()
   loop {
     outbox = shared_state.change(Shared, (state, _) => state.take_outbox(player))
     connection.send(outbox.text)
     if outbox.is_last { return }
 
     connection.mark_idle()
-    line = connection.read_line_or(
-      max_line_size,
-      player.output_key(),
-      () => shared_state.read(Shared, state => state.has_output(player)),
-    ) else continue
+    line = connection.read_line_or(max_line_size, player.output_key(), () => true) else {
+      wait_for_activity(edit connection, player, last_line)
+      continue
+    }
+
+    last_line = Clock.monotonic()
     if line.trim().is_empty() { continue }
     command = parse_command(line) catch e {
       tell(player, sorry(e.explanation()))
@@ -110,6 +115,36 @@ fn serve_player(edit connection: listener.Connection, player: Player) {
       }
     }
   }
+}
+
+// Waits for more input, for something to send, or for the player's idle time to run out. Fails with
+// `:idle` if it already has.
+fn wait_for_activity(
+  edit connection: listener.Connection,
+  player: Player,
+  last_line: MonotonicTime,
+) {
+  time_left = idle_time_left(player, last_line)
+  if time_left > 0s {
+    _ = connection.wait_for_more_input_or(
+      player.output_key(),
+      time_left,
+      () => shared_state.read(Shared, state => state.has_output(player)),
+    )
+    return
+  }
+
+  // Nothing is read while a send is held up, so a line may have come in time and not been seen.
+  _ = connection.wait_for(player.output_key(), last_chance, () => false)
+  if connection.buffered().has('\n') { return }
+
+  // A game may have started meanwhile. Nothing may wait between this test and the player's leaving.
+  if idle_time_left(player, last_line) <= 0s { fail listener.EndReason.idle }
+}
+
+fn idle_time_left(player: Player, last_line: MonotonicTime) -> Duration {
+  now = Clock.monotonic()
+  shared_state.read(Shared, state => state.idle_time_left(player, last_line, now))
 }
 
 fn tell(player: Player, text: Str) {
