@@ -1,15 +1,11 @@
 # Notes
 
 ## Open questions about the spec
-- The spec gives no map, no numbers and no ending. They are chosen here, and README.md lists them.
-- May a conductor change a secret call? Here the first call of a round is final. Otherwise it would
-  matter whether the change reached the server before or after the last rival's call.
-- Should a player who loses their connection get their bus back? Here they don't, since nothing
-  would show that it's the same player. One line of over 256 bytes loses it too.
-- Should one address be limited to a few connections? Here it can take nearly all of the server's,
-  and keep them by joining parks. A limit would also turn away a club that shares one address.
-- Should a typing mistake before joining close the connection? Here it does, which keeps out other
-  protocols. The alternative is to allow a few.
+- Should a move name its game too? Here it names only a round. So one that's delayed until the same
+  park has started another game, and has that round open, is played in the new game.
+- Should a player who has stopped reading be dropped as soon as their idle time is up? While they're
+  too far behind to be sent anything, their lines aren't read, so the server can't tell whether
+  they're silent. Here rule 10 wins, and they stay until they catch up or read nothing for a minute.
 
 ## Rules that must always hold
 1. A passenger boards only a bus whose call she heard and whose route includes her stop.
@@ -46,14 +42,13 @@
 - Conductors with equal takings share a place.
 - Nobody can join a park during its game. Afterward, those who are still there can start another.
 - The bus of a player who leaves stays in the game and in the result, with a silent conductor. A call
-  that they had already made stands. A park is forgotten when its last player leaves.
+  that they had already made stands, and they can't get the bus back by connecting again. A park is
+  forgotten when its last player leaves.
 - Names of players and parks are 1 to 12 letters (a to z) or digits. Case never matters.
 - A connection is closed for a line of over 256 bytes, or for falling 64 KB behind or reading nothing
   of what's waiting for a minute. Before joining, it's also closed for a line that's no command.
 - Part of a line doesn't end a player's silence, though it does a visitor's. A player whose idle time
   is up stays if their line arrives, or their game starts, in the next tenth of a second.
-- While a client is too far behind to be sent anything, their lines aren't read. So they aren't
-  dropped for silence until they catch up, but only for reading nothing for a minute.
 - If a line closes the connection, the reply ends with "Goodbye." A connection that begins as HTTP,
   TLS or STUN does is closed with no reply.
 - Without `--seed`, each game gets its own passengers.

@@ -32,7 +32,8 @@ one, or from the end of your park's last game if that's later. During a game, yo
 any time.
 
 The server saves nothing. It has no passwords or encryption, so anyone who can reach it can join a
-park that isn't playing.
+park that isn't playing, and anyone in a park may start its game. There's no cap for one address,
+since a club may share one, so one address can take nearly every connection.
 
 ## The rules
     park -+- nakawa -+- ntinda
