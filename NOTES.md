@@ -1,11 +1,7 @@
 # Notes
 
 ## Open questions about the spec
-- Should a move name its game too? Here it names only a round. So one that's delayed until the same
-  park has started another game, and has that round open, is played in the new game.
-- Should a player who has stopped reading be dropped as soon as their idle time is up? While they're
-  too far behind to be sent anything, their lines aren't read, so the server can't tell whether
-  they're silent. Here rule 10 wins, and they stay until they catch up or read nothing for a minute.
+None.
 
 ## Rules that must always hold
 1. A passenger boards only a bus whose call she heard and whose route includes her stop.
@@ -20,6 +16,11 @@
 8. A player's move goes to their own bus, whoever has left.
 9. A move that names a round is played in that round or not at all.
 10. Nobody is dropped for silence during a game, or before their idle time is up.
+11. A computer conductor never cheats. Its move depends only on its style and on what the board shows
+    as the round opens, never on anyone's secret move or when it arrives. It's bound by every rule of
+    the game that binds a person.
+12. A computer conductor never moves for a person who's still there, and never costs a person their
+    place in a park between games.
 
 ## Other rules that a player would notice
 - Three passengers for each bus arrive in each round, and a third of them are a party for one stop.
@@ -41,10 +42,14 @@
   from 1 up". That doesn't close even a visitor's connection.
 - Conductors with equal takings share a place.
 - Nobody can join a park during its game. Afterward, those who are still there can start another.
-- The bus of a player who leaves stays in the game and in the result, with a silent conductor. A call
-  that they had already made stands, and they can't get the bus back by connecting again. A park is
-  forgotten when its last player leaves.
-- Names of players and parks are 1 to 12 letters (a to z) or digits. Case never matters.
+- A player who leaves a game can't get their bus back from the stand-in by connecting again.
+- A game lasts until its result is announced. So a stand-in is announced even for someone who leaves
+  in the last round, or in the pause after it, though it never gets to move.
+- `hire` and `fire` are refused for the first of these that applies: the line can't be read, the
+  sender hasn't joined, the game has started, the name is taken (for `fire`, it's no computer
+  conductor's), or for `hire` the park is full. Nobody else is told.
+- The first word after `hire` is always the name, so `hire loud` hires a steady conductor called loud.
+- Names of conductors and parks are 1 to 12 letters (a to z) or digits. Case never matters.
 - A connection is closed for a line of over 256 bytes, or for falling 64 KB behind or reading nothing
   of what's waiting for a minute. Before joining, it's also closed for a line that's no command.
 - Part of a line doesn't end a player's silence, though it does a visitor's. A player whose idle time
