@@ -38,3 +38,14 @@ test "a bad call says which part is wrong" {
   expect parse_command("call nairobi 3 3") fails :bad_stop
   expect parse_command("call mukono 3") fails :bad_call
 }
+
+test "hire takes a name and perhaps a style, and fire takes a name" {
+  style = each(Style.all)
+  expect parse_command("HIRE Kato {style.name.upper_ascii()}") == :in_park(:hire("kato", style))
+  expect parse_command("hire loud") == :in_park(:hire("loud", :steady))
+  expect parse_command("Fire KATO") == :in_park(:fire("kato"))
+
+  rest = each("", "a.b", "abcdefghijklm", "a.b loud", "kato fast", "kato loud loud")
+  expect parse_command("hire {rest}") fails :bad_hire
+  expect parse_command("fire {rest}") fails :bad_fire
+}

@@ -78,7 +78,7 @@ test "a visitor who is shown out for a typing mistake is told to connect again" 
   })
 }
 
-type Word = join | call | help | map | look | start | rest | quit | mukono | jion
+type Word = join | call | help | map | look | start | rest | quit | hire | fire | mukono | jion
 type Words = List<Word> where it.size <= 3
 
 test "a line ends the connection just if the reply says goodbye" (
@@ -865,5 +865,70 @@ test "a shutdown doesn't wait for an idle client" {
     expect since.exit_codes() == [0]
     expect checkpoint().at - since.at < 1000
     expect receive("ann") == "The server is closing. Goodbye.\n"
+  })
+}
+
+test "everyone is told who is hired and fired, and each list shows styles" {
+  with_server(() => {
+    _ = send("ann", "join ann\n")
+    expect send("ann", "hire kato\n")
+      == "ann hires kato. Here: ann, kato (steady). Waiting for 1 more.\n"
+    list = "Here: ann, kato (steady), bob. Anyone may type start.\n"
+    expect send("bob", "join bob\n").ends_with("bob pulls in. {list}")
+    expect send("ann", "look\n") == "bob pulls in. {list}{list}"
+
+    news = "bob hires zed. Here: ann, kato (steady), bob, zed (cheap). Anyone may type start.\n"
+      + "bob fires kato. Here: ann, bob, zed (cheap). Anyone may type start.\n"
+    expect send("bob", "hire zed cheap\nfire kato\n") == news and receive("ann") == news
+  })
+}
+
+test "a refused hire or fire says why, and changes nothing" {
+  with_options(["--pause", "0s"], () => {
+    expect send("visitor", "hire kato\n").ends_with("Sorry: first type join NAME.\n")
+    for name in ["ann", "bob"] { _ = send(name, "join {name}\n") }
+    _ = receive("ann")
+    for line in ["hire\n", "hire kato fast\n", "hire abcdefghijklm\n"] {
+      expect send("ann", line) == "Sorry: type hire NAME, then cheap, steady or loud if you like.\n"
+    }
+
+    expect send("ann", "fire\n") == "Sorry: type fire NAME.\n"
+    expect send("ann", "hire bob\n") == "Sorry: someone in that park has that name.\n"
+    expect send("ann", "fire bob\n") == "Sorry: no computer conductor here has that name.\n"
+    expect send("bob", "look\n") == "Here: ann, bob. Waiting for 1 more.\n"
+
+    _ = send("ann", "hire kato\nstart\n") + receive("bob")
+    for line in ["hire zed\n", "fire kato\n", "hire bob\n", "fire bob\n"] {
+      expect send("ann", line) == "Sorry: the game has already started.\n"
+    }
+
+    expect send("ann", "fire\n") == "Sorry: type fire NAME.\n"
+    expect receive("bob") == ""
+  })
+}
+
+test "computer conductors don't keep a park whose last person is dropped, or leaves its game" {
+  has_started = each(false, true)
+  with_options(["--pause", "0s", "--idle-time", "2s"], () => {
+    since = checkpoint()
+    _ = send("ann", "join ann\nhire kato\nhire zed\n")
+    if has_started {
+      expect send("ann", "start\nquit\n").contains("=== Round 1")
+    } else {
+      expect 2s <= time_of_drop("ann", since) <= 3s
+    }
+
+    expect send("other", "join kato\n")
+      .ends_with("kato pulls in. Here: kato. Waiting for 2 more.\n")
+  })
+}
+
+test "a computer conductor isn't dropped for silence" {
+  with_server(() => {
+    _ = send("ann", "join ann\nhire kato\n")
+    for _ in 0..3 {
+      wait(9m)
+      expect send("ann", "look\n") == "Here: ann, kato (steady). Waiting for 1 more.\n"
+    }
   })
 }

@@ -3,10 +3,18 @@
 part park_order, park_secrecy
 
 import ./command { Name, Round }
+import ./computer { Style }
 import ./game { Game, Move, PlayerCount, max_players, min_players }
 import ./narration
 
 pub data Letter { to: Name, text: Text }
+
+// A person, or a computer conductor if it has a style.
+data Member { name: Name, style: Style? = none }
+
+fn Member.describe(self) -> Text {
+  if @style is some(style) { "{@name} ({style.name})" } else { @name }
+}
 
 // `pause` follows each round. Moves are refused during it, so that one that comes late, or twice,
 // isn't taken for a move in the next round.
@@ -31,16 +39,16 @@ type Sitting {
 type Phase = calling | pausing
 
 pub type Park {
-  pub readonly members: List<Name> = [],
+  members: List<Member> = [],  // in the order that they came
   sitting: Sitting? = none,
   last_game_ended: MonotonicTime = MonotonicTime.distant_past(),
 }
   claim @members.size <= max_players
   claim every a, member in @members {
-    every b in 0..a { @members[b] != member }
+    every b in 0..a { @members[b].name != member.name }
   }
   claim if @sitting is some(sitting) {
-    every member in @members { sitting.names.has(member) }
+    every member in @members { sitting.names.has(member.name) }
   }
 
 pub type Refusal =
@@ -48,6 +56,7 @@ pub type Refusal =
   | park_full
   | game_under_way
   | already_started
+  | not_hired
   | too_few_players
   | no_game
   | between_rounds
@@ -61,6 +70,7 @@ pub fn Refusal.explanation(self) -> Text {
     :park_full => "that park is full. Try another, with join NAME PARK"
     :game_under_way => "a game is under way in that park. Try another, with join NAME PARK"
     :already_started => "the game has already started"
+    :not_hired => "no computer conductor here has that name"
     :too_few_players => "a game needs at least {min_players} conductors"
     :no_game => "no game has started"
     :between_rounds => "that round is over. Wait for the next"
@@ -74,47 +84,75 @@ pub fn Refusal.explanation(self) -> Text {
 
 pub fn Park.new() -> Park { Park {} }
 
-fn announce(members: [Name], text: Str, edit mail: List<Letter>) {
-  for member in members { mail.push(Letter { to: member, text }) }
+// Only these members are told anything, or waited for.
+pub fn Park.people(self) -> List<Name> {
+  @members.filter(member => member.style is none).map(member => member.name)
+}
+
+fn announce(people: [Name], text: Str, edit mail: List<Letter>) {
+  for person in people { mail.push(Letter { to: person, text }) }
 }
 
 fn Park.describe_lobby(self) -> Text {
   missing = min_players - @members.size
   next = if missing > 0 { "Waiting for {missing} more." } else { "Anyone may type start." }
-  "Here: {@members.join(", ")}. {next}\n"
+  "Here: {@members.map(member => member.describe()).join(", ")}. {next}\n"
+}
+
+fn Park.admit(edit self, take newcomer: Member) fails Refusal {
+  proved require @sitting is none
+
+  if @members.any(member => member.name == newcomer.name) { fail Refusal.name_taken }
+  if @members.size >= max_players { fail Refusal.park_full }
+  @members.push(newcomer)
 }
 
 pub fn Park.join(edit self, name: Name, edit mail: List<Letter>) fails Refusal {
   claim @last_game_ended == old @last_game_ended
 
   if @sitting is not none { fail Refusal.game_under_way }
-  if @members.has(name) { fail Refusal.name_taken }
-  if @members.size >= max_players { fail Refusal.park_full }
-  @members.push(name)
-  announce(@members, "{name} pulls in. {@describe_lobby()}", edit mail)
+  @admit(Member { name })
+  announce(@people(), "{name} pulls in. {@describe_lobby()}", edit mail)
+}
+
+pub fn Park.hire(edit self, person: Name, name: Name, style: Style, edit mail: List<Letter>)
+    fails Refusal {
+  if @sitting is not none { fail Refusal.already_started }
+  @admit(Member { name, style })
+  announce(@people(), "{person} hires {name}. {@describe_lobby()}", edit mail)
+}
+
+pub fn Park.fire(edit self, person: Name, name: Name, edit mail: List<Letter>) fails Refusal {
+  if @sitting is not none { fail Refusal.already_started }
+  at = @members.find_where(member => member.name == name and member.style is not none)
+    else fail Refusal.not_hired
+  @members.remove(at)
+  announce(@people(), "{person} fires {name}. {@describe_lobby()}", edit mail)
 }
 
 // Their bus stays in the game, with a silent conductor whom no round waits for.
 pub fn Park.leave(edit self, name: Name, edit mail: List<Letter>) {
   // Nobody's bay changes, a move that they made stands, and the round gets no more time.
   claim identical(self, Park { ..old self, members: @members })
-  claim @members == (old @members).filter(member => member != name)
+  claim @members == (old @members).filter(member => member.name != name)
 
-  @members.retain(member => member != name)
-  announce(@members, "{name} has gone home.\n", edit mail)
+  @members.retain(member => member.name != name)
+  announce(@people(), "{name} has gone home.\n", edit mail)
 }
 
 // The first round opens at the next call of `advance`.
 pub fn Park.start(edit self, schedule: Schedule, seed: Int, now: MonotonicTime) fails Refusal {
   claim succeeds == (old @sitting is none and 3 <= @members.size <= 6)
   claim if fails { identical(self, old self) }
-  claim if succeeds { @sitting is some(sitting) and sitting.names == @members }
+  claim if succeeds {
+    @sitting is some(sitting) and sitting.names == @members.map(member => member.name)
+  }
 
   if @sitting is not none { fail Refusal.already_started }
   players = PlayerCount.of(@members.size) else fail Refusal.too_few_players
   @sitting = Sitting {
     game: Game.new(players, schedule.rounds, seed),
-    names: @members.map(member => Text(member)),
+    names: @members.map(member => Text(member.name)),
     schedule,
     phase: :pausing,
     phase_ends: now,
@@ -125,19 +163,19 @@ fn Sitting.bay_of(self, member: Name) -> Size {
   @names.find(member) else panic("nobody joins a park during its game")
 }
 
-spec fn still_to_move(members: [Name], names: [Text], awaited_bays: [Bool]) -> [Name] {
-  members.filter(member => names.find(member) is some(bay) and awaited_bays.get(bay) == true)
+spec fn still_to_move(people: [Name], names: [Text], awaited_bays: [Bool]) -> [Name] {
+  people.filter(person => names.find(person) is some(bay) and awaited_bays.get(bay) == true)
 }
 
-fn Sitting.awaited(self, members: [Name]) -> List<Name> {
-  claim result == still_to_move(members, @names, @game.awaited_bays())
+fn Sitting.awaited(self, people: [Name]) -> List<Name> {
+  claim result == still_to_move(people, @names, @game.awaited_bays())
 
-  members.filter(member => @game.is_awaited(@bay_of(member)))
+  people.filter(person => @game.is_awaited(@bay_of(person)))
 }
 
-spec fn Sitting.has_all_moves(self, members: [Name]) -> Bool {
+spec fn Sitting.has_all_moves(self, people: [Name]) -> Bool {
   every bay, conductor in @names {
-    if members.any(member => member == conductor) {
+    if people.any(person => person == conductor) {
       @game.buses[bay].is_on_road or @game.noted_move(bay) is not none
     }
   }
@@ -145,10 +183,10 @@ spec fn Sitting.has_all_moves(self, members: [Name]) -> Bool {
 
 // The others are told that a move was made, but not even whether it was a call or a rest.
 pub fn Park.news_of_move(self, name: Name) -> List<Letter> {
-  awaited = if @sitting is some(sitting) { sitting.awaited(@members) } else { [] }
+  awaited = if @sitting is some(sitting) { sitting.awaited(@people()) } else { [] }
   waiting = if awaited.is_empty() { "" } else { " Waiting for {awaited.join(", ")}." }
   var mail = List<Letter>()
-  announce(@members, "{name} is ready.{waiting}\n", edit mail)
+  announce(@people(), "{name} is ready.{waiting}\n", edit mail)
   mail
 }
 
@@ -257,17 +295,17 @@ pub spec fn Park.open_round(self) -> Int? {
 
 // Whether `advance` has anything to do.
 pub fn Park.is_due(self, now: MonotonicTime) -> Bool {
-  // Nobody can hold up a round past its time, and it's cut short only if no member can still move.
+  // Nobody can hold up a round past its time, and it's cut short only if no person can still move.
   claim result
     == (@sitting is some(current)
       and (now >= current.phase_ends
-        or (current.phase is :calling and current.has_all_moves(@members))))
+        or (current.phase is :calling and current.has_all_moves(@people()))))
 
   // The clock asks this of all parks together, so a panic here would end the whole server.
   claim never panics
 
   sitting = @sitting else return false
-  now >= sitting.phase_ends or (sitting.phase is :calling and sitting.awaited(@members).is_empty())
+  now >= sitting.phase_ends or (sitting.phase is :calling and sitting.awaited(@people()).is_empty())
 }
 
 spec fn Park.follows(self, earlier: Park) -> Bool {
@@ -300,20 +338,21 @@ pub fn Park.advance(edit self, now: MonotonicTime, edit mail: List<Letter>) {
         after.game.round > before.game.round
       }
 
+    people = @people()
     edit sitting = @sitting else panic("only a game can be due")
     match sitting.phase {
-      :calling => announce(@members, sitting.close_round(now), edit mail)
+      :calling => announce(people, sitting.close_round(now), edit mail)
       :pausing if sitting.game.is_over() => {
-        announce(@members, sitting.finish(), edit mail)
+        announce(people, sitting.finish(), edit mail)
         @sitting = none
         @last_game_ended = now
-        announce(@members, "\n{@describe_lobby()}", edit mail)
+        announce(people, "\n{@describe_lobby()}", edit mail)
       }
       :pausing => {
         sitting.phase = :calling
         sitting.phase_ends = now + sitting.schedule.round_time
-        for member in @members {
-          mail.push(Letter { to: member, text: sitting.view(member, now) })
+        for person in people {
+          mail.push(Letter { to: person, text: sitting.view(person, now) })
         }
       }
     }

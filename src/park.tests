@@ -79,7 +79,7 @@ test "nothing that anyone sees depends on a secret move" (secret: Move, reply: M
   var park = park_in_play(), other = park_in_play()
   expect park.play("ann", secret) == other.play("ann", :rest)
   expect park.play("bob", reply) == other.play("bob", reply)
-  for name in park.members {
+  for name in park.people() {
     expect park.view(name, Clock.monotonic()) == other.view(name, Clock.monotonic())
   }
 }
@@ -87,7 +87,7 @@ test "nothing that anyone sees depends on a secret move" (secret: Move, reply: M
 test "after a player has left, each of the others still plays their own bus" {
   var park = park_in_play(), mail = List<Letter>()
   park.leave(each(Name("ann"), "bob", "cy"), edit mail)
-  [first, second] = copy park.members else panic("two are left")
+  [first, second] = park.people() else panic("two are left")
   expect park.play(first, shout)[0].text == "{first} is ready. Waiting for {second}.\n"
   expect park.view(first, Clock.monotonic()).ends_with("You've made your move.\n")
   expect park.view(second, Clock.monotonic()).contains("Your move, {second},")

@@ -22,7 +22,7 @@ pub fn either_order_will_do(
   early: MonotonicTime,
   late: MonotonicTime,
 ) -> ProofOnly<Bool> fails nothing {
-  proved require park.members.has(a.name), park.members.has(b.name), a.name != b.name
+  proved require park.people().has(a.name), park.people().has(b.name), a.name != b.name
   proved require early <= late
   claim result
 

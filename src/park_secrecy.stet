@@ -38,7 +38,14 @@ pub fn move_is_not_told(
 }
 
 // All that a player can do to a park. Add a case for each new method that answers one.
-pub type Action = join | leave | look | start(Schedule, Int) | move(Move, Round?)
+pub type Action =
+  | join
+  | leave
+  | look
+  | start(Schedule, Int)
+  | move(Move, Round?)
+  | hire(Name, Style)
+  | fire(Name)
 
 inline fn Park.answer(
   edit self,
@@ -54,6 +61,8 @@ inline fn Park.answer(
       :look => mail.push(Letter { to: name, text: @view(name, now) })
       :start(schedule, seed) => @start(schedule, seed, now)
       :move(move, round) => @submit(name, move, round, now, edit mail)
+      :hire(conductor, style) => @hire(name, conductor, style, edit mail)
+      :fire(conductor) => @fire(name, conductor, edit mail)
     }
   } catch refusal {
     return refusal

@@ -21,7 +21,7 @@ type Outboxes = Table<Player, Outbox>
 
 pub shared port Shared = SharedState<State>
 
-// A park exists for as long as it has members, and each member has an outbox.
+// A park exists for as long as it has people in it, and each of them has an outbox.
 pub type State {
   schedule: Schedule,
   idle_time: Duration,
@@ -90,7 +90,7 @@ pub fn State.leave(edit self, edit tx: Tx, player: Player) {
   var mail = List<Letter>()
   edit park = @parks.at_to_edit(player.park)
   park.leave(player.name, edit mail)
-  if park.members.is_empty() { @parks.remove(player.park) }
+  if park.people().is_empty() { @parks.remove(player.park) }
   @outboxes.remove(player)
   deliver(edit @outboxes, edit tx, player.park, mail)
   @advance(edit tx, player.park)
@@ -116,6 +116,8 @@ pub fn State.run(edit self, edit tx: Tx, player: Player, command: ParkCommand) {
     :start => park.start(@schedule, @seed else Random.below(Int.max_value()), now)
     :look => mail.push(Letter { to: player.name, text: park.view(player.name, now) })
     :move(move, round) => park.submit(player.name, move, round, now, edit mail)
+    :hire(name, style) => park.hire(player.name, name, style, edit mail)
+    :fire(name) => park.fire(player.name, name, edit mail)
   }
 
   // A move is accepted only in an open round, and only `advance` can close that round.

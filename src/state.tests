@@ -27,6 +27,7 @@ test "an outbox holds 64 KB" {
 
 test "nothing is kept of a park once its last player has left" {
   var state = state_with_ann(), tx = Tx.for_test()
+  if each(false, true) { state.run(edit tx, ann, :hire("kato", :steady)) }
   state.leave(edit tx, ann)
   expect state.parks.is_empty() and state.outboxes.is_empty()
 }
