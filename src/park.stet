@@ -3,7 +3,7 @@
 part park_order, park_secrecy
 
 import ./command { Name, Round }
-import ./computer { Style }
+import ./computer { Style, choose_move }
 import ./game { Game, Move, PlayerCount, max_players, min_players }
 import ./narration
 
@@ -34,6 +34,11 @@ type Sitting {
   claim @names.size == @game.buses.size
   claim every a, name in @names {
     every b in 0..a { @names[b] != name }
+  }
+
+  // Nobody has moved in a round that has yet to open.
+  claim if @phase is :pausing {
+    every bay in 0..@names.size { @game.noted_move(bay) is none }
   }
 
 type Phase = calling | pausing
@@ -312,7 +317,9 @@ spec fn Park.follows(self, earlier: Park) -> Bool {
   after = @sitting else return true
   before = earlier.sitting else return false
   after.names == before.names
-    and (after.game.round > before.game.round or identical(after.game, before.game))
+    and (after.game.round > before.game.round
+      or identical(after, before)
+      or (before.phase is :pausing and after.game.differs_only_in_moves(before.game)))
 }
 
 // Plays a round whose moves are in or whose time is up, and opens the next after the pause. Call it
@@ -349,13 +356,30 @@ pub fn Park.advance(edit self, now: MonotonicTime, edit mail: List<Letter>) {
         announce(people, "\n{@describe_lobby()}", edit mail)
       }
       :pausing => {
-        sitting.phase = :calling
-        sitting.phase_ends = now + sitting.schedule.round_time
+        sitting.begin_round(@members, now)
         for person in people {
           mail.push(Letter { to: person, text: sitting.view(person, now) })
         }
       }
     }
+  }
+}
+
+// The style in which the server works this conductor's bus, or none if a person works it.
+fn style_of(members: [Member], conductor: Str) -> Style? {
+  member = try members.first_where(member => member.name == conductor)
+  member.style
+}
+
+// Computer conductors move here, before any person can, and by the same `Game.submit`.
+fn Sitting.begin_round(edit self, members: [Member], now: MonotonicTime) {
+  @phase = :calling
+  @phase_ends = now + @schedule.round_time
+  for bay, conductor in @names {
+    style = style_of(members, conductor) else continue
+    if not @game.is_awaited(bay) { continue }
+    move = choose_move(style, @game, bay)
+    if @game.submit(bay, move) is not none { panic("a computer conductor keeps to the rules") }
   }
 }
 

@@ -1,0 +1,140 @@
+// Random games of people and computer conductors. Each computer's move is worked out again from
+// nothing but the printed board, by README.md's words. Don't share code with computer.stet.
+import random
+import ./calls { Call }
+import ./command { Name, Round }
+import ./computer { Style }
+import ./park { Letter, Park, Schedule }
+import ./routes { Stop }
+
+// The words that follow a conductor's or a stop's name, in its line of the board.
+fn row_of(board: Str, name: Str) -> List<Text> {
+  line = board.lines().first_where(line => line.starts_with("  ") and line.words().first() == name)
+  (line else panic("no {name}")).words().list()[1..].map(word => Text(word))
+}
+
+const roads: List<List<Text>> = [
+  ["nakawa"],
+  ["nakawa", "ntinda"],
+  ["nakawa", "kireka"],
+  ["nakawa", "kireka", "mukono"],
+  ["kibuye"],
+  ["kibuye", "nateete"],
+  ["kibuye", "kajjansi"],
+  ["kibuye", "kajjansi", "entebbe"],
+]
+
+fn busiest_road(board: Str) -> List<Text> {
+  var best = 0, most = -1
+  for at, road in roads {
+    cells = road.flat_map(stop => copy row_of(board, stop)[..3])
+    waiting = cells.filter_map(cell => cell.to_int()).sum()
+    if waiting > most {
+      best = at
+      most = waiting
+    }
+  }
+
+  roads[best]
+}
+
+// How a computer conductor's move should be announced, if its bus is in the park.
+fn plain_move(board: Str, name: Str, style: Style) -> Text {
+  row = row_of(board, name)
+  voice = row[1].to_int() else panic("no voice")
+  if voice < 4 { return "is silent." }
+  road = if row[2] == "empty" {
+    busiest_road(board)
+  } else {
+    copy (roads.first_where(stops => stops.last() == row[4].trim_suffix(",")) else panic("no road"))
+  }
+
+  fare = road.size + if style is :cheap { 1 } else { 2 }
+  loudness = match style {
+    :cheap => 4
+    :steady => 5
+    :loud => 7
+  }
+
+  "calls {road[road.size - 1]} for {fare} at loudness {min(loudness, voice)},"
+}
+
+// Makes a random call or none, and returns how that should be announced.
+fn random_move(
+  edit park: Park,
+  edit rng: random.Rng,
+  name: Name,
+  round: Round,
+  now: MonotonicTime,
+) -> Text {
+  if rng.chance(0.3) { return "is silent." }
+  destination = Stop.all[rng.below(Stop.all.size)]
+  call = Call { destination, fare: rng.between(1, 6), loudness: rng.between(1, 9) }
+  var mail = List<Letter>()
+  park.submit(name, :call(call), round, now, edit mail) catch refusal {
+    expect refusal is :bad_move(:too_hoarse(_))
+    return "is silent."
+  }
+
+  "calls {destination.name} for {call.fare} at loudness {call.loudness},"
+}
+
+// Advances the park, and returns what ann is told.
+fn news_at(edit park: Park, now: MonotonicTime) -> Text {
+  var mail = List<Letter>()
+  park.advance(now, edit mail)
+  expect mail.all(letter => park.people().has(letter.to))
+  mail.filter(letter => letter.to == "ann").map(letter => letter.text).join("")
+}
+
+// A person has no style.
+data Conductor { name: Name, style: Style? }
+type Rivals = List<Style?> where 2 <= it.size <= 5
+
+test "a computer's move follows from the printed board, and a person's is their own" (
+  rivals: Rivals,
+  seed: Int,
+) {
+  set_time_limit(120s)
+  var conductors: List<Conductor> = [Conductor { name: "ann", style: none }]
+  for at, style in rivals {
+    conductors.push(Conductor { name: Name("rival{at}"), style })
+  }
+
+  var park = Park.new()
+  var mail = List<Letter>()
+  var rng = random.stream(seed, 1)
+  var now = Clock.monotonic()
+  for conductor in conductors {
+    match conductor.style {
+      some(style) => park.hire("ann", conductor.name, style, edit mail)
+      none => park.join(conductor.name, edit mail)
+    }
+  }
+
+  // If every person is on the road, a round is played as it opens. The long pause keeps the next
+  // from opening early.
+  park.start(Schedule { rounds: 15, round_time: 45s, pause: 1m }, seed, now)
+  for round in 1..=15 {
+    board = news_at(edit park, now)
+    var expected = List<Text>()
+    for conductor in conductors {
+      if row_of(board, conductor.name).has("road") { continue }
+      move = match conductor.style {
+        some(style) => plain_move(board, conductor.name, style)
+        none => random_move(edit park, edit rng, conductor.name, round, now)
+      }
+
+      expected.push("  {conductor.name} {move}")
+    }
+
+    outcome = board + news_at(edit park, now + 45s)
+    moves =
+      outcome.lines().filter(line => line.contains(" calls ") or line.ends_with(" is silent."))
+    expect moves.size == expected.size
+    for at, move in moves { expect move.starts_with(expected[at]) }
+    now += 45s + 1m
+  }
+
+  expect news_at(edit park, now).contains("The park closes")
+}
