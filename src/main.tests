@@ -995,3 +995,44 @@ test "of two routes with eight waiting, computer conductors call the first on th
     },
   )
 }
+
+test "the conductor who was hired last makes room for a person, unless the join is refused" {
+  with_options(["--pause", "0s"], () => {
+    _ = send("ann", "join ann\nhire a\nhire b\nhire c\nhire d\nhire e\n") + receive("bob")
+    expect send("ann", "hire f\n")
+      == "Sorry: that park is full. Try another, with join NAME PARK.\n"
+    expect send("ann", "hire e\n") == "Sorry: someone in that park has that name.\n"
+    expect send("bob", "join e\n") == "Sorry: someone in that park has that name.\n"
+    expect receive("ann") == ""
+
+    news = "bob pulls in. Here: ann, a (steady), b (steady), c (steady), d (steady), bob. "
+      + "Anyone may type start.\n"
+    expect send("bob", "join bob\n") == news and receive("ann") == "e has gone home.\n{news}"
+    expect send("bob", "fire b\n").starts_with("bob fires b. Here: ann, a (steady), c (steady),")
+
+    _ = send("bob", "hire b\n") + send("cy", "join cy\n") + send("di", "join di\n")
+    gone = receive("bob").lines().filter(line => line.ends_with("gone home.")).join(" ")
+    expect gone == "b has gone home. d has gone home."
+
+    _ = send("ann", "start\n")
+    expect send("ed", "join ed\n").contains("a game is under way") and receive("ann") == ""
+  })
+}
+
+test "of six who join while a person hires, five get in, and no computer conductor is left" {
+  with_server(() => {
+    _ = send("ann", "join ann\n")
+    replies = simulate(only: [], () => tasks.map_index(7, i => {
+      if i == 0 {
+        send("ann", "hire a\nhire b\nhire c\nhire d\nhire e\n")
+      } else {
+        send("client-{i}", "join p{i}\nhire c{i}\n")
+      }
+    }))
+
+    expect replies[1..].count(reply => reply.contains("pulls in")) == 5
+    _ = receive("ann")
+    list = send("ann", "look\n")
+    expect list.count(",") == 5 and not list.contains("steady")
+  })
+}

@@ -104,26 +104,30 @@ fn Park.describe_lobby(self) -> Text {
   "Here: {@members.map(member => member.describe()).join(", ")}. {next}\n"
 }
 
-fn Park.admit(edit self, take newcomer: Member) fails Refusal {
-  proved require @sitting is none
-
-  if @members.any(member => member.name == newcomer.name) { fail Refusal.name_taken }
-  if @members.size >= max_players { fail Refusal.park_full }
-  @members.push(newcomer)
-}
+fn Park.has_member(self, name: Name) -> Bool { @members.any(member => member.name == name) }
 
 pub fn Park.join(edit self, name: Name, edit mail: List<Letter>) fails Refusal {
   claim @last_game_ended == old @last_game_ended
 
   if @sitting is not none { fail Refusal.game_under_way }
-  @admit(Member { name })
+  if @has_member(name) { fail Refusal.name_taken }
+  if @members.size >= max_players {
+    last_hired =
+      @members.find_last_where(member => member.style is not none) else fail Refusal.park_full
+    gone = @members.remove(last_hired)
+    announce(@people(), "{gone.name} has gone home.\n", edit mail)
+  }
+
+  @members.push(Member { name })
   announce(@people(), "{name} pulls in. {@describe_lobby()}", edit mail)
 }
 
 pub fn Park.hire(edit self, person: Name, name: Name, style: Style, edit mail: List<Letter>)
     fails Refusal {
   if @sitting is not none { fail Refusal.already_started }
-  @admit(Member { name, style })
+  if @has_member(name) { fail Refusal.name_taken }
+  if @members.size >= max_players { fail Refusal.park_full }
+  @members.push(Member { name, style })
   announce(@people(), "{person} hires {name}. {@describe_lobby()}", edit mail)
 }
 
