@@ -91,6 +91,17 @@ fn news_at(edit park: Park, now: MonotonicTime) -> Text {
 data Conductor { name: Name, style: Style? }
 type Rivals = List<Style?> where 2 <= it.size <= 5
 
+// Now and then, a person other than ann goes home.
+fn let_some_leave(edit park: Park, edit rng: random.Rng, edit conductors: List<Conductor>) {
+  var mail = List<Letter>()
+  for edit conductor in conductors[1..] {
+    if conductor.style is none and rng.chance(0.05) {
+      park.leave(conductor.name, edit mail)
+      conductor.style = :steady
+    }
+  }
+}
+
 test "a computer's move follows from the printed board, and a person's is their own" (
   rivals: Rivals,
   seed: Int,
@@ -128,11 +139,13 @@ test "a computer's move follows from the printed board, and a person's is their 
       expected.push("  {conductor.name} {move}")
     }
 
+    let_some_leave(edit park, edit rng, edit conductors)
     outcome = board + news_at(edit park, now + 45s)
     moves =
       outcome.lines().filter(line => line.contains(" calls ") or line.ends_with(" is silent."))
     expect moves.size == expected.size
     for at, move in moves { expect move.starts_with(expected[at]) }
+    let_some_leave(edit park, edit rng, edit conductors)
     now += 45s + 1m
   }
 

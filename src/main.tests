@@ -535,8 +535,10 @@ test "after a player hangs up, a call still fills its caller's bus, and earns fo
     wait(3s)
     _ = send("old bob", "call mukono 2 6\n")
     wait(2m)
+
+    // Ann's stand-in fills her bus on the other road, at 4 coins a seat.
     expect receive("old cy")
-      .contains("  1. bob, 16 coins\n  2. ann, 0 coins\n  2. cy, 0 coins\nbob wins.\n")
+      .contains("  1. ann, 32 coins\n  2. bob, 16 coins\n  3. cy, 0 coins\nann wins.\n")
   })
 }
 
@@ -1034,5 +1036,44 @@ test "of six who join while a person hires, five get in, and no computer conduct
     _ = receive("ann")
     list = send("ann", "look\n")
     expect list.count(",") == 5 and not list.contains("steady")
+  })
+}
+
+// Returns what cy is told.
+fn bob_and_cy_rest(round: Int) -> Text {
+  _ = send("bob", "rest round {round}\n")
+  send("cy", "rest round {round}\n")
+}
+
+test "a leaver's call stands, and a stand-in works her bus until the game ends" {
+  with_options(["--pause", "0s", "--rounds", "3"], () => {
+    _ = join_and_start() + send("ann", "call mukono 4 2 round 1\n")
+    close("ann")
+    for name in ["bob", "cy"] {
+      expect receive(name).ends_with("\nann has gone home. A stand-in takes the bus.\n")
+    }
+
+    expect bob_and_cy_rest(1)
+      .contains("ann calls mukono for 4 at loudness 2, heard to the middle: 3 climb")
+    second = bob_and_cy_rest(2)
+    expect second.starts_with("bob is ready. Waiting for cy.\ncy is ready.\n")
+    expect second.contains("ann calls mukono for 5 at loudness 5, heard by all: 4 climb on.")
+    third = bob_and_cy_rest(3)
+    expect third.contains("FULL! ann leaves for mukono.") and third.contains("  1. ann, 37 coins\n")
+    expect third.ends_with("ann wins.\n\nHere: bob, cy. Waiting for 1 more.\n")
+  })
+}
+
+test "a leaver who hasn't moved rests, and her stand-in starts in the next round" {
+  with_options(["--pause", "0s", "--rounds", "2"], () => {
+    _ = join_and_start() + send("ann", "quit\n")
+    expect bob_and_cy_rest(1).contains("ann is silent.")
+    second = bob_and_cy_rest(2)
+    expect second.contains("ann calls ntinda for 4 at loudness 5, heard by all: 8 climb on.")
+    expect second.contains("  1. ann, 32 coins\n")
+
+    // When she comes back for the next game, the bus is hers again.
+    _ = send("ann again", "join ann\nstart\nrest round 1\n")
+    expect bob_and_cy_rest(1).contains("ann is silent.")
   })
 }

@@ -139,14 +139,15 @@ pub fn Park.fire(edit self, person: Name, name: Name, edit mail: List<Letter>) f
   announce(@people(), "{person} fires {name}. {@describe_lobby()}", edit mail)
 }
 
-// Their bus stays in the game, with a silent conductor whom no round waits for.
+// In a game, their bus stays, and a stand-in works it from the next round to open.
 pub fn Park.leave(edit self, name: Name, edit mail: List<Letter>) {
   // Nobody's bay changes, a move that they made stands, and the round gets no more time.
   claim identical(self, Park { ..old self, members: @members })
   claim @members == (old @members).filter(member => member.name != name)
 
   @members.retain(member => member.name != name)
-  announce(@people(), "{name} has gone home.\n", edit mail)
+  stand_in = if @sitting is none { "" } else { " A stand-in takes the bus." }
+  announce(@people(), "{name} has gone home.{stand_in}\n", edit mail)
 }
 
 // The first round opens at the next call of `advance`.
@@ -369,9 +370,12 @@ pub fn Park.advance(edit self, now: MonotonicTime, edit mail: List<Letter>) {
   }
 }
 
+// A stand-in is just a bay whose conductor is no longer a member, so it goes when the game does.
+const stand_in_style = Style.steady
+
 // The style in which the server works this conductor's bus, or none if a person works it.
 fn style_of(members: [Member], conductor: Str) -> Style? {
-  member = try members.first_where(member => member.name == conductor)
+  member = members.first_where(member => member.name == conductor) else return stand_in_style
   member.style
 }
 
