@@ -2,8 +2,13 @@
 import ./bus { seats }
 import ./calls { max_fare, max_loudness }
 import ./command { default_park }
+import ./computer { Style, min_voice }
 import ./game { full_voice, max_players, min_players, voice_regained }
 import ./passengers { fare_weight, max_patience, min_patience }
+
+fn describe_style(style: Style) -> Text {
+  "{style.name.pad_end(6)}  its route's stops + {style.markup} for a fare, at loudness {style.loudness}"
+}
 
 pub fn rules() -> Text {
   """
@@ -11,6 +16,8 @@ pub fn rules() -> Text {
     full. Riders pay at their stops, and whoever earns the most coins wins.
 
       join NAME [PARK]                 pull into a park ("{default_park}" unless you name one)
+      hire NAME [STYLE]                add a computer conductor, between games
+      fire NAME                        send one home
       start                            begin, once {min_players} to {max_players} are there
       call DESTINATION FARE LOUDNESS   your secret move, as in: call mukono 4 5
       rest                             stay silent for this round
@@ -30,6 +37,16 @@ pub fn rules() -> Text {
               call a route that misses her stop.
     THE ROAD  A bus makes one stop each round, so a far destination offers more
               passengers but keeps you away for longer.
+    HIRING    To play alone, hire two. A computer conductor sees only the board.
+              It keeps its route if it has riders, or else calls the busiest.
+              It rests with under {min_voice} voice. Its style is steady by default:
+                {describe_style(:cheap)}
+                {describe_style(:steady)}
+                {describe_style(:loud)}
+              It stays from game to game, as long as any person does. The last
+              one hired goes home if a person needs its place.
+    STAND-INS If you leave a game, your move stands, and a steady conductor
+              works your bus from the next round until the game ends.
     SILENCE   Outside a game, you're disconnected if you type nothing for the
               server's idle time, which is 10 minutes by default. Any line will
               do, even a blank one. In a game, you may be silent for any time.

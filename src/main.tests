@@ -54,6 +54,13 @@ test "help gives the numbers that the game plays by" {
       "reach - 2 x fare - empty seats",
       "haven't left 2 to 4 rounds later",
       "disconnected if you type nothing for",
+      "hire NAME [STYLE]",
+      "fire NAME",
+      "rests with under 4 voice",
+      "cheap   its route's stops + 1 for a fare, at loudness 4",
+      "steady  its route's stops + 2 for a fare, at loudness 5",
+      "loud    its route's stops + 2 for a fare, at loudness 7",
+      "If you leave a game, your move stands, and a steady conductor",
     ] {
       expect help.contains(rule)
     }
