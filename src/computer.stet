@@ -43,6 +43,30 @@ fn Style.decide(self, glance: Glance) -> Move {
 
 pub fn choose_move(style: Style, game: Game, bay: Size) -> Move uses nothing {
   require bay < game.buses.size
+  claim never panics
+
+  // It calls just if it has 4 voice or more, and never with voice that it doesn't have.
+  claim (result is :rest) == (game.voices[bay] < 4)
+  claim if result is :call(call) { call.loudness <= game.voices[bay] }
+
+  // It never puts a rider off by changing its route.
+  claim if result is :call(call) {
+    every rider in game.buses[bay].riders { route(call.destination).has(rider.passenger.stop) }
+  }
 
   style.decide(glance_at(game, bay))
+}
+
+// Two games get the same move if their boards agree on these things. They may differ in all else,
+// such as secret moves, who is yet to come, and each passenger's purse and patience.
+pub proof fn only_the_board_matters(style: Style, a: Game, b: Game, bay: Size) {
+  require bay < a.buses.size, bay < b.buses.size, a.voices[bay] == b.voices[bay]
+  require a.buses[bay].riders.size == b.buses[bay].riders.size
+  require if a.buses[bay].riders.size > 0 { a.buses[bay].sign == b.buses[bay].sign }
+  require every stop: Stop {
+    a.crowd.count(one => one.passenger.stop == stop)
+      == b.crowd.count(one => one.passenger.stop == stop)
+  }
+
+  claim choose_move(style, a, bay) == choose_move(style, b, bay)
 }

@@ -109,6 +109,12 @@ fn Park.has_member(self, name: Name) -> Bool { @members.any(member => member.nam
 pub fn Park.join(edit self, name: Name, edit mail: List<Letter>) fails Refusal {
   claim @last_game_ended == old @last_game_ended
 
+  // Only six people can make a park too full to join, and no person is sent home to make room.
+  claim succeeds
+    == (@sitting is none and not (old self).has_member(name) and (old self).people().size < 6)
+  claim if succeeds { @people() == (old self).people() + [name] }
+  claim if fails { identical(self, old self) and mail == old mail }
+
   if @sitting is not none { fail Refusal.game_under_way }
   if @has_member(name) { fail Refusal.name_taken }
   if @members.size >= max_players {
@@ -124,6 +130,9 @@ pub fn Park.join(edit self, name: Name, edit mail: List<Letter>) fails Refusal {
 
 pub fn Park.hire(edit self, person: Name, name: Name, style: Style, edit mail: List<Letter>)
     fails Refusal {
+  claim @people() == (old self).people() and @last_game_ended == old @last_game_ended
+  claim if fails { identical(self, old self) and mail == old mail }
+
   if @sitting is not none { fail Refusal.already_started }
   if @has_member(name) { fail Refusal.name_taken }
   if @members.size >= max_players { fail Refusal.park_full }
@@ -132,6 +141,9 @@ pub fn Park.hire(edit self, person: Name, name: Name, style: Style, edit mail: L
 }
 
 pub fn Park.fire(edit self, person: Name, name: Name, edit mail: List<Letter>) fails Refusal {
+  claim @people() == (old self).people() and @last_game_ended == old @last_game_ended
+  claim if fails { identical(self, old self) and mail == old mail }
+
   if @sitting is not none { fail Refusal.already_started }
   at = @members.find_where(member => member.name == name and member.style is not none)
     else fail Refusal.not_hired
@@ -327,6 +339,21 @@ spec fn Park.follows(self, earlier: Park) -> Bool {
       or (before.phase is :pausing and after.game.differs_only_in_moves(before.game)))
 }
 
+// Whether each person who hadn't moved still hasn't, and has lost no voice.
+spec fn Park.leaves_people_alone(self, earlier: Park) -> Bool {
+  after = @sitting else return true
+  before = earlier.sitting else return false
+  after.names == before.names and every bay, conductor in after.names {
+    if is_person(@members, conductor) and before.game.noted_move(bay) is none {
+      after.game.noted_move(bay) is none and after.game.voices[bay] >= before.game.voices[bay]
+    }
+  }
+}
+
+spec fn is_person(members: [Member], name: Str) -> Bool {
+  members.any(member => member.name == name and member.style is none)
+}
+
 // Plays a round whose moves are in or whose time is up, and opens the next after the pause. Call it
 // after every change, and as time passes.
 pub fn Park.advance(edit self, now: MonotonicTime, edit mail: List<Letter>) {
@@ -338,6 +365,9 @@ pub fn Park.advance(edit self, now: MonotonicTime, edit mail: List<Letter>) {
     if @sitting is some(after) { after.game.round > before.game.round }
   }
 
+  // Nothing moves for a person who's still there, or spends their voice, however many rounds pass.
+  claim @leaves_people_alone(old self)
+
   // A game never goes back, and a round keeps its moves until it's played.
   claim @follows(old self)
   claim @last_game_ended
@@ -345,6 +375,7 @@ pub fn Park.advance(edit self, now: MonotonicTime, edit mail: List<Letter>) {
 
   while @is_due(now) {
     invariant @follows(old self)
+    invariant @leaves_people_alone(old self)
     invariant identical(self, old self)
       or if old @sitting is some(before) and before.phase is :calling and @sitting is some(after) {
         after.game.round > before.game.round
@@ -375,12 +406,34 @@ const stand_in_style = Style.steady
 
 // The style in which the server works this conductor's bus, or none if a person works it.
 fn style_of(members: [Member], conductor: Str) -> Style? {
+  claim if result is none { is_person(members, conductor) }
+  claim if members.all(member => member.name != conductor) {
+    result == :steady
+  } else {
+    members.any(member => member.name == conductor and member.style == result)
+  }
+
   member = members.first_where(member => member.name == conductor) else return stand_in_style
   member.style
 }
 
 // Computer conductors move here, before any person can, and by the same `Game.submit`.
 fn Sitting.begin_round(edit self, members: [Member], now: MonotonicTime) {
+  proved require @phase is :pausing
+  claim never panics
+  claim @phase is :calling and @names == old @names and @game.differs_only_in_moves(old @game)
+
+  // Each computer in the park gets the move that it would choose if nobody had moved. No other bus
+  // gets one.
+  claim every bay, conductor in @names {
+    @game.noted_move(bay)
+      == if style_of(members, conductor) is some(style) and not @game.buses[bay].is_on_road {
+        some(choose_move(style, old @game, bay))
+      } else {
+        none
+      }
+  }
+
   @phase = :calling
   @phase_ends = now + @schedule.round_time
   for bay, conductor in @names {
