@@ -38,6 +38,8 @@ pub fn either_order_will_do(
   a_first.advance(early, edit mail)
   b_first.advance(early, edit mail)
   if not a_first.accepts(b, late) or not b_first.accepts(a, late) { return proof_only(false) }
+
+  // Each move went to its own player's bay, whichever came first.
   prove a_first.sitting is some(one)
     and b_first.sitting is some(other)
     and every bay in 0..one.game.buses.size {
