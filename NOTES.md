@@ -1,7 +1,12 @@
 # Notes
 
 ## Open questions about the spec
-None.
+- Should hiring and firing be limited in pace? Everyone is told of each, so a script that sends many
+  thousands can put a slow reader 64 KB behind, which drops them. Joining and quitting over and over
+  can too. Here there's no limit, and that counts as a person's doing and not as a breach of rule 12.
+- Should one person be able to keep a park to themselves? Nobody can join during a game, so someone
+  who plays alone in `old`, and starts each game at once, shuts others out of the default park. Here
+  they may, and the others are told to try another.
 
 ## Rules that must always hold
 1. A passenger boards only a bus whose call she heard and whose route includes her stop.

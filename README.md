@@ -14,22 +14,32 @@ Each player connects with any line-by-line client, such as `nc 127.0.0.1 7000`, 
     start
     call mukono 4 5
 
+A game needs three conductors. To play alone, hire two that the server plays:
+
+    join ann
+    hire kato
+    hire zed loud
+    start
+
 | Command | What it does |
 |-|-|
 | `join NAME [PARK]` | Joins a park, which is `old` unless you name one. Each park has its own game |
-| `start` | Starts the game, once three to six players are there |
+| `hire NAME [STYLE]` | Adds a computer conductor, who is `cheap`, `steady` (the default) or `loud` |
+| `fire NAME` | Sends a computer conductor home |
+| `start` | Starts the game, once three to six conductors are there, hired ones included |
 | `call DESTINATION FARE LOUDNESS` | Your secret move. The fare and the loudness are each 1 to 9 |
 | `rest` | Stays silent for this round |
 | `call mukono 4 5 round 2`, `rest round 2` | The same moves, for that round and no other |
 | `look`, `map`, `help`, `quit` | Shows the board, the routes or the rules, or leaves |
 
 The server's options are `--rounds 15`, `--round-time 45s`, `--pause 2s` (between rounds),
-`--idle-time 10m` and `--seed N`, which gives games with equally many players the same passengers.
+`--idle-time 10m` and `--seed N`, which gives games with equally many conductors the same passengers.
 
 While your park has no game, or before you join one, you're disconnected once you've been silent for
 the idle time, which has to be over 0s. That counts from your own last line, even a blank or refused
 one, or from the end of your park's last game if that's later. During a game, you may be silent for
-any time.
+any time. While you've stopped reading and the server can't send to you, it can't see your lines
+either. You then stay, even past your idle time, until you catch up or have read nothing for a minute.
 
 The server saves nothing. It has no passwords or encryption, so anyone who can reach it can join a
 park that isn't playing, and anyone in a park may start its game. There's no cap for one address,
@@ -47,6 +57,8 @@ since a club may share one, so one address can take nearly every connection.
   isn't kept for later. With a `--pause` under 1s, every move has to name its round, and the prompt
   shows how. Otherwise you may leave it out, but such a move counts for the round that's open when it
   arrives. If it's late by more than the pause, that's a round whose board you haven't seen.
+  A move doesn't name its game, so one that's delayed until the same round of your park's next game
+  is played there.
 - **Voice.** You start with 20, and a call costs its loudness. In each round that you don't call,
   you get 2 back, up to 20.
 - **The din.** A call's *reach* is its loudness less the din. The din is half of your rivals'
@@ -61,6 +73,26 @@ since a club may share one, so one address can take nearly every connection.
   destination. Each rider pays the fare that was being called when she boarded.
 - **The end.** After the last round, buses that have left finish their trips. Riders in a bus that
   never left pay nothing.
+
+## Computer conductors
+While a park has no game, anyone in it may hire or fire one. It stays from game to game, and is never
+dropped for silence. Bays are in the order that conductors joined or were hired.
+
+It decides from the board as each round opens, so no round waits for it. With less than 4 voice, it
+rests. If it has riders, it keeps its destination. Otherwise it calls the route whose stops have the
+most passengers waiting, and a tie goes to the first on the board.
+
+| Style | Fare | Loudness, or all its voice if that's less |
+|-|-|-|
+| `cheap` | the route's number of stops + 1 | 4 |
+| `steady` | the route's number of stops + 2 | 5 |
+| `loud` | the route's number of stops + 2 | 7 |
+
+- **People come first.** If you join a full park between games, the conductor who was hired last goes
+  home. A park is forgotten when its last person leaves or is dropped, even during a game.
+- **Stand-ins.** If you leave during a game, for any reason, your move in the open round stands, or
+  you rest if you made none. From the next round to open, a steady conductor works your bus under
+  your name, with its voice, riders and coins. It goes when the game ends.
 
 ## What's proved
 **Boarding**
@@ -93,23 +125,36 @@ since a club may share one, so one address can take nearly every connection.
 - If two players' moves would each be accepted alone, both are accepted in either order, and leave
   the park the same, even as time runs out (src/park_order.stet). Playing a round depends on nothing
   but the game.
-- A round is due just when its time is up or no player who's still there can move, and advancing the
+- A round is due just when its time is up or no person who's still there can move, and advancing the
   park then ends it. Neither moving nor leaving changes its deadline. Setting that deadline, and
   that the server advances each park on time, are only tested. So is the course of a game: that it
   has all its rounds, and then its last trips.
 
 **Silence**
 - A park says that a player's idle time is up just if it has no game, and both their last line and the
-  end of its last game are at least that long ago. Joining and leaving don't move that end. Noting
-  when a line came, dropping the player then and no sooner, and timing a visitor are only tested.
+  end of its last game are at least that long ago. Joining, leaving, hiring and firing don't move
+  that end. Noting when a line came, dropping the player then and no sooner, and timing a visitor are
+  only tested.
 
 **Secrecy**
 - Whichever move a park accepts, it announces the same words. Until the round is played, what the
-  move was makes no difference to the park's answer to any join, leave, look, start or move,
-  including its refusals, or to when the round is due (src/park_secrecy.stet).
+  move was makes no difference to the park's answer to any join, leave, hire, fire, look, start or
+  move, including its refusals, or to when the round is due (src/park_secrecy.stet).
 - Unless a move ends the round, the shared state delivers that announcement and nothing else. The
   proof stops there: the shared state's handling of other commands, and the connections, are only
   tested. Nothing checks how long a reply takes.
+
+**Computer conductors**
+- Its move depends only on its style, its voice, its load and destination, and how many wait for each
+  stop. That the board shows those, and which destination, fare and loudness it picks, are only tested.
+- It rests just if it has less than 4 voice, and never calls a route that misses one of its riders.
+- As a round opens, each one in the park makes the move that it would choose if nobody had moved. The
+  game checks that move as it does a person's, and never refuses it. A leaver's bus is then played
+  as steady, and the bus of a person who's still there gets no move.
+- As time passes in a game, a person who's there and hasn't moved is given no move and loses no voice.
+- Between games, a join is accepted just if the name is free and fewer than six people are there.
+  Joining, hiring and firing send no person home, and change nothing if they're refused. Which
+  conductor makes room, and that a park with no people is forgotten, are only tested.
 
 A proof covers the calls that return, and takes the map as it's written in src/routes.stet.
 
@@ -118,6 +163,8 @@ A proof covers the calls that return, and takes the map as it's written in src/r
   (src/plain_game.tests), and have to agree on every move, event, rider and coin. That covers the map,
   the 8 seats, preferences and patience, and that no passenger is lost or doubled. Other tests
   cover who comes to the park.
+- **Computer conductors' calls.** In random games that people leave at random, each one's move is
+  worked out again from nothing but the printed board (src/computer_games.tests).
 - **What players are told.** The board is checked against the game, and its "about to climb off" and
   "back in" against what then happens.
 - **Secrecy on the wire.** The same scene is run with a call and with a rest, and every byte that the
