@@ -1,12 +1,12 @@
 # Notes
 
 ## Open questions about the spec
-- Should hiring and firing be limited in pace? Everyone is told of each, so a script that sends many
-  thousands can put a slow reader 64 KB behind, which drops them. Joining and quitting over and over
-  can too. Here there's no limit, and that counts as a person's doing and not as a breach of rule 12.
-- Should one person be able to keep a park to themselves? Nobody can join during a game, so someone
-  who plays alone in `old`, and starts each game at once, shuts others out of the default park. Here
-  they may, and the others are told to try another.
+- Should "Last call" tell of a call in the round that's still open? Here it doesn't, whether the call
+  is the person's or the stand-in's. The name is enough to take a bus back, so a rival could read the
+  call that way before making their own, against rule 4. It tells of the last call in a played round.
+- Should coming back be limited in pace? Everyone is told of each leaving and return, so a script that
+  does both many thousands of times can put a slow reader 64 KB behind in the middle of a game. That
+  drops them, and anyone may then take their bus. Here there's no limit ("any number of times").
 
 ## Rules that must always hold
 1. A passenger boards only a bus whose call she heard and whose route includes her stop.
@@ -14,7 +14,7 @@
 3. The order in which secret calls reach the server never changes who boards. Moves that name the
    open round board the same passengers in whatever order they arrive, however often each is
    repeated, with any pause.
-4. Nobody learns my call before the round is played.
+4. Nobody learns my call before the round is played, even by joining under my name.
 5. A rider pays once, when she reaches her stop, and pays the fare that she boarded for.
 6. Nobody shouts with voice that they don't have.
 7. A player who goes quiet, hangs up or stops reading can't hold up a round past its time.
@@ -25,7 +25,9 @@
     as the round opens, never on anyone's secret move or when it arrives. It's bound by every rule of
     the game that binds a person.
 12. A computer conductor never moves for a person who's still there, and never costs a person their
-    place in a park between games.
+    place in a park between games. A move that a stand-in made while they were away stands.
+13. Leaving and coming back never gives a bus a second move in a round, or a round more time.
+14. Nobody takes a bus from a person who's still there.
 
 ## Other rules that a player would notice
 - Three passengers for each bus arrive in each round, and a third of them are a party for one stop.
@@ -46,10 +48,13 @@
 - Anything after `round` but one number from 1 up, that fits in 64 bits, gets "a round is a number
   from 1 up". That doesn't close even a visitor's connection.
 - Conductors with equal takings share a place.
-- Nobody can join a park during its game. Afterward, those who are still there can start another.
-- A player who leaves a game can't get their bus back from the stand-in by connecting again.
+- During a game, a join is accepted only under the name of a person who has left that game. Afterward,
+  those who are there can start another, and a leaver who joins then goes to the end of the list.
+- A bus's last call is kept through rests and trips, even if it was drowned out, until the game ends.
+- A round that waits only for someone who leaves is played at once, however soon they come back.
 - A game lasts until its result is announced. So a stand-in is announced even for someone who leaves
-  in the last round, or in the pause after it, though it never gets to move.
+  in the last round, or in the pause after it, though it never gets to move, and they can still
+  come back in that pause.
 - `hire` and `fire` are refused for the first of these that applies: the line can't be read, the
   sender hasn't joined, the game has started, the name is taken (for `fire`, it's no computer
   conductor's), or for `hire` the park is full. Nobody else is told.
