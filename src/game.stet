@@ -21,6 +21,9 @@ pub type Voice = Int where 0 <= it <= full_voice
 pub type Move = call(Call) | rest
 pub type Refusal = on_the_road | already_moved | too_hoarse(Voice)
 
+// A call in a round that has been played, which is no longer a secret.
+pub data PlayedCall { call: Call, round: Int }
+
 pub type Event =
   | arrived(bay: Size, arrival: Arrival)
   | came_back(bay: Size)
@@ -36,12 +39,14 @@ pub type Game {
   pub readonly last_round: Int,
   pub readonly buses: List<Bus>,
   pub readonly voices: List<Voice>,
+  pub readonly last_calls: List<PlayedCall?>,
   pub readonly crowd: List<Waiting> = [],  // whoever has stood longest comes first
   moves: List<Move?>,
   rng: random.Rng,
   passengers_so_far: Int = 0,
 }
   claim @buses.size > 0 and @voices.size == @buses.size and @moves.size == @buses.size
+  claim @last_calls.size == @buses.size
 
   // Only a conductor who is in the park, and has the voice for it, has a call waiting.
   claim every bay, move in @moves {
@@ -56,6 +61,7 @@ pub fn Game.new(players: PlayerCount, last_round: Int, seed: Int) -> Game {
     last_round,
     buses: List.filled(players, Bus.new()),
     voices: List.filled(players, Voice(full_voice)),
+    last_calls: List<PlayedCall?>.filled(players, none),
     moves: List<Move?>.filled(players, none),
     rng: random.new(seed),
   }
@@ -98,6 +104,7 @@ pub spec fn Game.differs_only_in_moves(self, other: Game) -> Bool {
     and @last_round == other.last_round
     and @buses == other.buses
     and @voices == other.voices
+    and @last_calls == other.last_calls
     and @crowd == other.crowd
     and identical(@rng, other.rng)
     and @passengers_so_far == other.passengers_so_far
@@ -175,6 +182,9 @@ pub fn Game.play_round(edit self) -> List<Event> uses nothing {
   calls = @moves.map(call_of)
   @moves = List<Move?>.filled(@buses.size, none)
   @voices = List.filled_by(calls.size, bay => voice_after(@voices[bay], calls[bay]))
+  for bay, edit last_call in @last_calls {
+    if calls[bay] is some(call) { last_call = PlayedCall { call, round: @round } }
+  }
 
   var events = List<Event>()
   set_signs(edit @buses, edit @crowd, calls, @round, edit events)

@@ -131,6 +131,17 @@ test "the first move of a round is final" {
   expect game.play([]).has(:rested(0))
 }
 
+test "a call is a bus's last only once it's played, and stays so through a trip and a rest" {
+  var game = game_with(8, :nakawa)
+  shout = Call { destination: :nakawa, fare: 3, loudness: 4 }
+  expect game.submit(0, :call(shout)) is none
+  expect game.last_calls == [none, none, none]
+  expect game.play([]).has(:departed(0, :nakawa))
+  expect game.play([]).has(:came_back(0))
+  _ = game.play([(0, :rest)])
+  expect game.last_calls == [PlayedCall { call: shout, round: 1 }, none, none]
+}
+
 test "at the end, a bus that has left is paid and one that hasn't is not" {
   var game = game_with(15, :entebbe)
   _ = game.play([(0, call(:entebbe, 5, 4)), (1, call(:entebbe, 6, 4))])

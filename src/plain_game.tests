@@ -3,7 +3,7 @@
 import ./boarding { Waiting }
 import ./bus { Arrival, Rider }
 import ./calls { Call }
-import ./game { Event, Move }
+import ./game { Event, Move, PlayedCall }
 import ./passengers { Passenger }
 import ./routes { Stop }
 
@@ -15,6 +15,7 @@ pub data PlainBus {
   takings: Int = 0,
   voice: Int = 20,
   move: Move? = none,
+  calls_so_far: List<PlayedCall> = [],
 }
 
 // Newcomers aren't drawn here. The test copies them from the real game.
@@ -122,6 +123,7 @@ pub fn PlainGame.play_round(edit self) -> List<Event> {
   round = @round
   for bay in 0..@buses.size {
     call = @call(bay) else continue
+    @buses[bay].calls_so_far.push(PlayedCall { call, round })
     @buses[bay].destination = call.destination
     count = @climb_off(bay, rider => not road_to(call.destination).has(rider.passenger.stop))
     if count > 0 { events.push(:stranded(bay, count)) }

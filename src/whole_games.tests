@@ -128,6 +128,7 @@ fn expect_same_buses(game: Game, plain: PlainGame) {
     expect game.buses[bay].riders == bus.riders and game.buses[bay].takings == bus.takings
     expect game.buses[bay].is_on_road == not bus.stops_ahead.is_empty()
     expect game.voices[bay] == bus.voice
+    expect game.last_calls[bay] == bus.calls_so_far.last()
   }
 }
 
