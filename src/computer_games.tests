@@ -119,7 +119,7 @@ test "a computer's move follows from the printed board, and a person's is their 
   for conductor in conductors {
     match conductor.style {
       some(style) => park.hire("ann", conductor.name, style, edit mail)
-      none => park.join(conductor.name, edit mail)
+      none => park.join(conductor.name, now, edit mail)
     }
   }
 

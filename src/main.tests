@@ -1084,3 +1084,163 @@ test "a leaver who hasn't moved rests, and her stand-in starts in the next round
     expect bob_and_cy_rest(1).contains("ann is silent.")
   })
 }
+
+const ann_is_gone = "ann has gone home. A stand-in takes the bus.\n"
+const ann_is_back = "ann takes the bus back.\n"
+const under_way = "Sorry: a game is under way in that park. Try another, with join NAME PARK.\n"
+
+// Joins on a new connection that has the player's name, and returns what follows the greeting.
+fn come_back(name: Str) -> Text {
+  expect receive(name).starts_with("Welcome")
+  send(name, "join {name}\n")
+}
+
+test "a player who hangs up takes her bus back, and the round waits for her" {
+  with_options(["--pause", "0s"], () => {
+    _ = join_and_start()
+    board = send("ann", "look\n").cut_text("within").0
+    close("ann")
+    for name in ["bob", "cy"] { expect receive(name) == ann_is_gone }
+    _ = receive("ann")
+    expect board.ends_with("Your move, ann, ")
+    expect send("ann", "JOIN Ann\n").starts_with("{ann_is_back}No call to report.\n{board}")
+    for name in ["bob", "cy"] { expect receive(name) == ann_is_back }
+
+    expect send("bob", "rest round 1\n") == "bob is ready. Waiting for ann, cy.\n"
+    _ = send("ann", "call nateete 3 9 round 1\n")
+    expect send("cy", "rest round 1\n")
+      .contains("ann calls nateete for 3 at loudness 9, heard by all: 7 climb on.")
+  })
+}
+
+test "a player who comes back in a pause is told the stand-in's call, and stays after the game" {
+  with_options(["--rounds", "3", "--pause", "2s"], () => {
+    _ = join_and_start() + send("ann", "call mukono 4 2 round 1\n")
+    close("ann")
+    _ = bob_and_cy_rest(1)
+    wait(3s)
+    _ = bob_and_cy_rest(2)
+    expect come_back("ann").lines() == [
+      "ann takes the bus back.",
+      "Last call: mukono for 5 at loudness 5, in round 2.",
+      "The round is over. Wait a moment.",
+    ]
+
+    wait(3s)
+    expect receive("ann").contains("  ann               0     13  7/8 for mukono")
+    expect bob_and_cy_rest(3).ends_with("cy is ready. Waiting for ann.\n")
+    expect send("ann", "call mukono 3 3 round 3\n").contains("FULL! ann leaves for mukono.")
+    wait(3s)
+    ending = receive("ann")
+    expect ending.contains("  1. ann, 35 coins\n")
+    expect ending.ends_with("ann wins.\n\nHere: ann, bob, cy. Anyone may type start.\n")
+  })
+}
+
+test "a player whose bus is on the road when she comes back isn't waited for until it's in" {
+  with_options(["--pause", "0s"], () => {
+    _ = join_and_start() + send("ann", "quit\n") + bob_and_cy_rest(1) + bob_and_cy_rest(2)
+    welcome = come_back("ann")
+    expect welcome.starts_with("{ann_is_back}Last call: ntinda for 4 at loudness 5, in round 2.\n")
+    expect welcome.ends_with("You're on the road.\n")
+    for round in 3..=4 {
+      expect bob_and_cy_rest(round).contains("What happened in round {round}")
+    }
+
+    expect receive("ann").cut_text("=== Round 5").1?.contains("  ann              32     19  ")
+      == true
+    expect bob_and_cy_rest(5).ends_with("cy is ready. Waiting for ann.\n")
+  })
+}
+
+test "the stand-in's move in the open round stands, and is its last" {
+  with_options(["--pause", "0s"], () => {
+    _ = join_and_start() + send("ann", "call nakawa 9 9 round 1\n") + bob_and_cy_rest(1)
+    _ = send("ann", "call nakawa 9 9 round 2\n")
+    close("ann")
+    _ = bob_and_cy_rest(2)
+    welcome = come_back("ann")
+    expect welcome.starts_with("{ann_is_back}Last call: nakawa for 9 at loudness 9, in round 2.\n")
+    expect welcome.ends_with("You've made your move.\n")
+    expect send("ann", "call nakawa 3 2 round 3\n")
+      == "Sorry: you've made your move for this round.\n"
+    expect bob_and_cy_rest(3).contains("ann is silent.")
+    expect bob_and_cy_rest(4).ends_with("cy is ready. Waiting for ann.\n")
+  })
+}
+
+test "a bus's last call outlasts a rest, but not its game" {
+  with_options(["--rounds", "3", "--pause", "0s"], () => {
+    _ = join_and_start() + send("ann", "call mukono 4 2 round 1\n") + bob_and_cy_rest(1)
+    _ = send("ann", "rest round 2\n") + bob_and_cy_rest(2)
+    close("ann")
+    expect come_back("ann").contains("\nLast call: mukono for 4 at loudness 2, in round 1.\n")
+
+    _ = send("ann", "rest round 3\n") + bob_and_cy_rest(3)
+    expect send("ann", "start\n").contains("=== Round 1 of 3 ===")
+    close("ann")
+    expect come_back("ann").starts_with("{ann_is_back}No call to report.\n")
+  })
+}
+
+test "during a game, nobody joins as a newcomer, a hired conductor or a person who's there" {
+  with_options(["--pause", "0s"], () => {
+    _ = send("ann", "join ann\n") + send("bob", "join bob\nhire kato\nstart\n")
+    close("ann")
+    _ = receive("bob") + receive("visitor")
+    for name in ["dee", "bob", "kato"] { expect send("visitor", "join {name}\n") == under_way }
+    expect receive("bob") == ""
+    expect come_back("ann").starts_with(ann_is_back)
+    expect send("visitor", "join ann\n") == under_way
+    expect receive("ann") == "" and receive("bob") == ann_is_back
+  })
+}
+
+test "coming back gives a round no more time, and can be done again" {
+  with_options(["--pause", "0s", "--round-time", "3s"], () => {
+    for name in names { _ = send(name, "join {name}\n") }
+    wait(50ms * each(0..5))  // The clock's ticks can fall anywhere in a round.
+    _ = send("ann", "start\n")
+    since = checkpoint()  // A scene takes as long to hand over the outcome as it did the board.
+    close("ann")
+    _ = receive("ann")
+    wait_until(since, 2s)
+    expect send("ann", "join ann\n").contains("Your move, ann")
+    outcome = write_bytes_until("ann", "", 5s, reply => reply.bytes().contains("What happened"))
+    expect 3s <= time_since(since) <= 3250ms
+    expect outcome.bytes().contains("ann is silent.")
+
+    close("ann")
+    for name in ["bob", "cy"] {
+      expect receive(name).ends_with("or rest round 2.\n{ann_is_gone}")
+    }
+
+    expect come_back("ann").starts_with("{ann_is_back}No call to report.\n\n=== Round 2 of 15")
+  })
+}
+
+test "the last person to leave a game has nothing to come back to" {
+  with_options(["--pause", "0s"], () => {
+    expect send("ann", "join ann\nhire kato\nhire zed\nstart\n").contains("=== Round 1")
+    close("ann")
+    expect come_back("ann") == "ann pulls in. Here: ann. Waiting for 2 more.\n"
+  })
+}
+
+test "whoever takes a bus back isn't told its call in the open round, even a stand-in's" {
+  is_her_own = each(true, false)
+  with_options(["--pause", "0s"], () => {
+    _ = join_and_start() + send("ann", "call mukono 4 2 round 1\n")
+    if is_her_own {
+      _ = bob_and_cy_rest(1) + send("ann", "call mukono 5 5 round 2\n")
+    }
+
+    close("ann")
+    if not is_her_own { _ = bob_and_cy_rest(1) }
+
+    welcome = come_back("ann")
+    expect welcome.starts_with("{ann_is_back}Last call: mukono for 4 at loudness 2, in round 1.\n")
+    expect welcome.ends_with("You've made your move.\n")
+    expect bob_and_cy_rest(2).contains("ann calls mukono for 5 at loudness 5")
+  })
+}

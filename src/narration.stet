@@ -1,7 +1,7 @@
 // The game in words. `names` has each bay's conductor. Nothing here can read a secret move.
 import ./bus { Bus, seats }
-import ./calls { Row }
-import ./game { Event, Game }
+import ./calls { Call, Row }
+import ./game { Event, Game, PlayedCall }
 import ./passengers { purse_range }
 import ./routes { Stop }
 
@@ -16,10 +16,19 @@ table describe_reach(reach: Int) -> Str {
   else => "heard by all"
 }
 
+fn describe_call(call: Call) -> Text {
+  "{call.destination.name} for {call.fare} at loudness {call.loudness}"
+}
+
+pub fn describe_last_call(last_call: PlayedCall?) -> Text {
+  played = last_call else return "No call to report.\n"
+  "Last call: {describe_call(played.call)}, in round {played.round}.\n"
+}
+
 fn describe_event(event: Event, names: [Text]) -> Text {
   match event {
     :called(bay, call, reach, boarded) => {
-      shout = "{call.destination.name} for {call.fare} at loudness {call.loudness}"
+      shout = describe_call(call)
       "{names[bay]} calls {shout}, {describe_reach(reach)}: {boarded.with_noun("climbs", "climb")} on."
     }
     :rested(bay) => "{names[bay]} is silent."

@@ -1,6 +1,5 @@
 import random
 import ./bus { Arrival }
-import ./calls { Call }
 
 const names: List<Text> = ["ann", "bob", "cy"]
 

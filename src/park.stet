@@ -44,7 +44,7 @@ type Sitting {
 type Phase = calling | pausing
 
 pub type Park {
-  members: List<Member> = [],  // in the order that they came
+  members: List<Member> = [],  // in the order that they came, which in a game is that of the bays
   sitting: Sitting? = none,
   last_game_ended: MonotonicTime = MonotonicTime.distant_past(),
 }
@@ -106,16 +106,19 @@ fn Park.describe_lobby(self) -> Text {
 
 fn Park.has_member(self, name: Name) -> Bool { @members.any(member => member.name == name) }
 
-pub fn Park.join(edit self, name: Name, edit mail: List<Letter>) fails Refusal {
+// During a game, the only way in is to take back a bus that was left.
+pub fn Park.join(edit self, name: Name, now: MonotonicTime, edit mail: List<Letter>) fails Refusal {
   claim @last_game_ended == old @last_game_ended
 
   // Only six people can make a park too full to join, and no person is sent home to make room.
-  claim succeeds
-    == (@sitting is none and not (old self).has_member(name) and (old self).people().size < 6)
-  claim if succeeds { @people() == (old self).people() + [name] }
+  claim if @sitting is none {
+    succeeds == (not (old self).has_member(name) and (old self).people().size < 6)
+  }
+
+  claim if succeeds and @sitting is none { @people() == (old self).people() + [name] }
   claim if fails { identical(self, old self) and mail == old mail }
 
-  if @sitting is not none { fail Refusal.game_under_way }
+  if @sitting is not none { return @come_back(name, now, edit mail) }
   if @has_member(name) { fail Refusal.name_taken }
   if @members.size >= max_players {
     last_hired =
@@ -126,6 +129,20 @@ pub fn Park.join(edit self, name: Name, edit mail: List<Letter>) fails Refusal {
 
   @members.push(Member { name })
   announce(@people(), "{name} pulls in. {@describe_lobby()}", edit mail)
+}
+
+// Being a member again is all that it takes to be waited for, and to end the stand-in's work.
+fn Park.come_back(edit self, name: Name, now: MonotonicTime, edit mail: List<Letter>)
+    fails Refusal {
+  sitting = @sitting else panic("only a game has buses")
+  bay = sitting.names.find(name) else fail Refusal.game_under_way
+  if @has_member(name) { fail Refusal.game_under_way }
+
+  place = @members.find_where(member => sitting.bay_of(member.name) > bay) else @members.size
+  @members.insert(place, Member { name })
+  announce(@people(), "{name} takes the bus back.\n", edit mail)
+  reminder = narration.describe_last_call(sitting.game.last_calls[bay])
+  mail.push(Letter { to: name, text: reminder + sitting.view(name, now) })
 }
 
 pub fn Park.hire(edit self, person: Name, name: Name, style: Style, edit mail: List<Letter>)
@@ -151,7 +168,7 @@ pub fn Park.fire(edit self, person: Name, name: Name, edit mail: List<Letter>) f
   announce(@people(), "{person} fires {name}. {@describe_lobby()}", edit mail)
 }
 
-// In a game, their bus stays, and a stand-in works it from the next round to open.
+// In a game, their bus stays, and a stand-in works it in each round that opens while they're away.
 pub fn Park.leave(edit self, name: Name, edit mail: List<Letter>) {
   // Nobody's bay changes, a move that they made stands, and the round gets no more time.
   claim identical(self, Park { ..old self, members: @members })
@@ -182,7 +199,7 @@ pub fn Park.start(edit self, schedule: Schedule, seed: Int, now: MonotonicTime) 
 }
 
 fn Sitting.bay_of(self, member: Name) -> Size {
-  @names.find(member) else panic("nobody joins a park during its game")
+  @names.find(member) else panic("every member has a bus in the game")
 }
 
 spec fn still_to_move(people: [Name], names: [Text], awaited_bays: [Bool]) -> [Name] {

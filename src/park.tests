@@ -7,7 +7,7 @@ const shout: Move = :call(Call { destination: :mukono, fare: 9, loudness: 3 })
 fn park_of(names: [Name]) -> Park {
   var park = Park.new(), mail = List<Letter>()
   for name in names {
-    park.join(name, edit mail) catch _ { panic("{name} couldn't join") }
+    park.join(name, Clock.monotonic(), edit mail) catch _ { panic("{name} couldn't join") }
   }
 
   park
@@ -39,7 +39,7 @@ test "a game needs three, and can't be joined or started again once it's under w
   expect pair.start(schedule, 1, Clock.monotonic()) fails :too_few_players
   expect pair.play("ann", :rest) fails :no_game
   expect park.start(schedule, 1, Clock.monotonic()) fails :already_started
-  expect park.join("di", edit mail) fails :game_under_way
+  expect park.join("di", Clock.monotonic(), edit mail) fails :game_under_way
 }
 
 test "a round is played as soon as the last move is in" {
@@ -127,7 +127,7 @@ test "the next game has a bus for just those who are there" {
   var park = park_in_play(), mail = List<Letter>()
   park.leave("bob", edit mail)
   for time in [45s, 2s, 45s, 2s] { _ = park.after(time) }
-  park.join("di", edit mail)
+  park.join("di", Clock.monotonic(), edit mail)
   park.start(schedule, 2, Clock.monotonic())
   board = park.after(0s)
   expect board.contains("  di                0     20  empty\n") and not board.contains("bob")

@@ -56,7 +56,7 @@ inline fn Park.answer(
 ) -> Refusal? {
   {
     match action {
-      :join => @join(name, edit mail)
+      :join => @join(name, now, edit mail)
       :leave => @leave(name, edit mail)
       :look => mail.push(Letter { to: name, text: @view(name, now) })
       :start(schedule, seed) => @start(schedule, seed, now)

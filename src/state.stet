@@ -81,7 +81,7 @@ pub fn State.idle_time_left(
 
 pub fn State.join(edit self, edit tx: Tx, player: Player) {
   var mail = List<Letter>()
-  @parks.get_or_insert(player.park, Park.new()).join(player.name, edit mail)
+  @parks.get_or_insert(player.park, Park.new()).join(player.name, Clock.monotonic(), edit mail)
   @outboxes.put(player, Outbox {})
   deliver(edit @outboxes, edit tx, player.park, mail)
 }
