@@ -87,19 +87,47 @@ fn news_at(edit park: Park, now: MonotonicTime) -> Text {
   mail.filter(letter => letter.to == "ann").map(letter => letter.text).join("")
 }
 
-// A person has no style.
-data Conductor { name: Name, style: Style? }
+// A person has no style, unless they're away. `reminder` is what they should be told on coming
+// back.
+data Conductor {
+  name: Name,
+  style: Style?,
+  is_away: Bool = false,
+  reminder: Text = "No call to report.\n",
+}
+
 type Rivals = List<Style?> where 2 <= it.size <= 5
 
-// Now and then, a person other than ann goes home.
-fn let_some_leave(edit park: Park, edit rng: random.Rng, edit conductors: List<Conductor>) {
-  var mail = List<Letter>()
+// Now and then, a person other than ann goes home, or comes back, or both.
+fn let_some_come_and_go(
+  edit park: Park,
+  edit rng: random.Rng,
+  edit conductors: List<Conductor>,
+  now: MonotonicTime,
+) {
   for edit conductor in conductors[1..] {
-    if conductor.style is none and rng.chance(0.05) {
-      park.leave(conductor.name, edit mail)
+    var mail = List<Letter>()
+    name = conductor.name
+    if conductor.style is none and rng.chance(0.1) {
+      park.leave(name, edit mail)
       conductor.style = :steady
+      conductor.is_away = true
+    }
+
+    if not conductor.is_away {
+      expect park.join(name, now, edit mail) fails :game_under_way
+    } else if rng.chance(0.15) {
+      park.join(name, now, edit mail)
+      expect mail.last() == Letter { to: name, text: conductor.reminder + park.view(name, now) }
+      conductor.style = none
+      conductor.is_away = false
     }
   }
+}
+
+fn Conductor.note_call(edit self, outcome: Str, round: Int) {
+  rest = outcome.cut_text("  {@name} calls ").1 else return
+  @reminder = "Last call: {rest.cut(',').0}, in round {round}.\n"
 }
 
 test "a computer's move follows from the printed board, and a person's is their own" (
@@ -123,11 +151,16 @@ test "a computer's move follows from the printed board, and a person's is their 
     }
   }
 
+  lobby = park.view("ann", now)
+
   // If every person is on the road, a round is played as it opens. The long pause keeps the next
   // from opening early.
   park.start(Schedule { rounds: 15, round_time: 45s, pause: 1m }, seed, now)
   for round in 1..=15 {
     board = news_at(edit park, now)
+
+    // It may be over already.
+    for edit conductor in conductors { conductor.note_call(board, round) }
     var expected = List<Text>()
     for conductor in conductors {
       if row_of(board, conductor.name).has("road") { continue }
@@ -139,15 +172,22 @@ test "a computer's move follows from the printed board, and a person's is their 
       expected.push("  {conductor.name} {move}")
     }
 
-    let_some_leave(edit park, edit rng, edit conductors)
+    let_some_come_and_go(edit park, edit rng, edit conductors, now)
     outcome = board + news_at(edit park, now + 45s)
     moves =
       outcome.lines().filter(line => line.contains(" calls ") or line.ends_with(" is silent."))
     expect moves.size == expected.size
     for at, move in moves { expect move.starts_with(expected[at]) }
-    let_some_leave(edit park, edit rng, edit conductors)
+    for edit conductor in conductors { conductor.note_call(outcome, round) }
+    let_some_come_and_go(edit park, edit rng, edit conductors, now + 45s)
     now += 45s + 1m
   }
 
-  expect news_at(edit park, now).contains("The park closes")
+  // Even after the last round, all who are away can get their old places back.
+  for conductor in conductors {
+    if conductor.is_away { park.join(conductor.name, now - 1s, edit mail) }
+  }
+
+  ending = news_at(edit park, now)
+  expect ending.contains("The park closes") and ending.ends_with(lobby)
 }

@@ -288,6 +288,13 @@ test "no byte that others receive depends on a secret move" (secret: Call, inter
   expect overheard(:call(secret), interludes) == overheard(:rest, interludes)
 }
 
+test "nor does any byte that a rival gets by taking the caller's bus" (secret: Call) {
+  set_time_limit(120s)
+  theft: List<Interlude> = [:ann_hangs_up, :visitor_knocks]
+  heard = overheard(:call(secret), theft)
+  expect heard == overheard(:rest, theft) and heard.has(ann_is_back)
+}
+
 test "whichever call is made, a rival's connection gets the same one line" {
   set_time_limit(120s)
   destination = each(Stop.all)
@@ -1242,5 +1249,58 @@ test "whoever takes a bus back isn't told its call in the open round, even a sta
     expect welcome.starts_with("{ann_is_back}Last call: mukono for 4 at loudness 2, in round 1.\n")
     expect welcome.ends_with("You've made your move.\n")
     expect bob_and_cy_rest(2).contains("ann calls mukono for 5 at loudness 5")
+  })
+}
+
+test "of those who ask for a bus at once, one gets it, and everyone has their old place" {
+  with_options(["--pause", "0s", "--rounds", "1"], () => {
+    _ = join_and_start() + send("ann", "quit\n") + send("bob", "quit\n") + receive("cy")
+    replies = simulate(only: [], () => tasks.map_index(6, i => {
+      send("client-{i}", "join {names[i % 3]}\nrest round 1\n")
+    }))
+
+    expect replies.count(reply => reply.contains(under_way)) == 4
+    story = send("cy", "rest round 1\n")
+    for name in ["ann", "bob"] { expect story.count("{name} takes the bus back.") == 1 }
+    expect story.ends_with("Here: ann, bob, cy. Anyone may type start.\n")
+  })
+}
+
+test "a player who has fallen behind keeps the bus until dropped, and can then come back" {
+  set_time_limit(120s)
+  with_options(["--rounds", "200", "--round-time", "250ms", "--pause", "0s"], () => {
+    _ = join_and_start()
+    _ = write_bytes("ann", "help\n".repeat(60), 0s)  // The replies fill ann's connection.
+    for _ in 0..4 {
+      wait(10s)
+      _ = receive("bob") + receive("cy")
+    }
+
+    expect send("visitor", "join ann\n").ends_with(under_way)
+    expect receive("ann").ends_with("You fell too far behind. Goodbye.\n")
+    expect send("visitor", "join ann\n").starts_with(ann_is_back)
+  })
+}
+
+test "a player who keeps leaving and coming back gets no second move, and no more time" {
+  with_options(["--pause", "0s", "--round-time", "5s"], () => {
+    _ = join_and_start()
+    since = checkpoint()
+    _ = send("ann", "call mukono 4 2 round 1\nquit\n")
+    while time_since(since) < 4s {
+      expect send("ann", "join ann\ncall nateete 3 9 round 1\n")
+        .ends_with("Sorry: you've made your move for this round.\n")
+      close("ann")
+    }
+
+    wait_until(since, 5s)
+    expect outcome_in(receive("bob")).contains("ann calls mukono for 4 at loudness 2")
+  })
+}
+
+test "after the result, a leaver joins as a newcomer" {
+  with_options(["--pause", "0s", "--rounds", "1"], () => {
+    _ = join_and_start() + send("ann", "quit\n") + bob_and_cy_rest(1)
+    expect come_back("ann") == "ann pulls in. Here: bob, cy, ann. Anyone may type start.\n"
   })
 }
