@@ -46,7 +46,11 @@ pub fn rules() -> Text {
               It stays from game to game, as long as any person does. The last
               one hired goes home if a person needs its place.
     STAND-INS If you leave a game, your move stands, and a steady conductor
-              works your bus from the next round until the game ends.
+              works your bus from the next round, for as long as you're away.
+    RETURNING To come back, join with the same name and park before the result.
+              You take the bus back as it stands, with any move that it has made
+              in this round. The name is enough, once the server has seen you go.
+              A park is forgotten, with its game, when its last person leaves.
     SILENCE   Outside a game, you're disconnected if you type nothing for the
               server's idle time, which is 10 minutes by default. Any line will
               do, even a blank one. In a game, you may be silent for any time.

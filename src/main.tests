@@ -61,6 +61,7 @@ test "help gives the numbers that the game plays by" {
       "steady  its route's stops + 2 for a fare, at loudness 5",
       "loud    its route's stops + 2 for a fare, at loudness 7",
       "If you leave a game, your move stands, and a steady conductor",
+      "To come back, join with the same name and park before the result.",
     ] {
       expect help.contains(rule)
     }
