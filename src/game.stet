@@ -179,6 +179,15 @@ pub fn Game.play_round(edit self) -> List<Event> uses nothing {
       }
   }
 
+  // A call becomes its bus's last. Every other bus keeps the one that it had.
+  claim every bay, move in old @moves {
+    if move is some(:call(call)) {
+      @last_calls[bay] == PlayedCall { call, round: old @round }
+    } else {
+      @last_calls[bay] == (old @last_calls)[bay]
+    }
+  }
+
   calls = @moves.map(call_of)
   @moves = List<Move?>.filled(@buses.size, none)
   @voices = List.filled_by(calls.size, bay => voice_after(@voices[bay], calls[bay]))

@@ -31,7 +31,7 @@ type Sitting {
   phase: Phase,
   phase_ends: MonotonicTime,
 }
-  claim @names.size == @game.buses.size
+  claim @names.size == @game.buses.size and @names.size <= max_players
   claim every a, name in @names {
     every b in 0..a { @names[b] != name }
   }
@@ -44,7 +44,7 @@ type Sitting {
 type Phase = calling | pausing
 
 pub type Park {
-  members: List<Member> = [],  // in the order that they came, which in a game is that of the bays
+  members: List<Member> = [],  // in the order that they came
   sitting: Sitting? = none,
   last_game_ended: MonotonicTime = MonotonicTime.distant_past(),
 }
@@ -55,6 +55,17 @@ pub type Park {
   claim if @sitting is some(sitting) {
     every member in @members { sitting.names.has(member.name) }
   }
+
+  // In a game, they're in the order of their bays, whoever has left and come back.
+  claim if @sitting is some(sitting) {
+    every a, member in @members {
+      every b in 0..a { is_before(sitting.names, @members[b].name, member.name) }
+    }
+  }
+
+spec fn is_before(names: [Text], one: Str, other: Str) -> Bool {
+  names.find(one) is some(a) and names.find(other) is some(b) and a < b
+}
 
 pub type Refusal =
   | name_taken
@@ -108,7 +119,17 @@ fn Park.has_member(self, name: Name) -> Bool { @members.any(member => member.nam
 
 // During a game, the only way in is to take back a bus that was left.
 pub fn Park.join(edit self, name: Name, now: MonotonicTime, edit mail: List<Letter>) fails Refusal {
-  claim @last_game_ended == old @last_game_ended
+  // Every move that was made stands, and the round gets no more time.
+  claim identical(self, Park { ..old self, members: @members })
+
+  // A bus can be taken just if its conductor has gone, and nobody else's place changes.
+  claim if @sitting is some(sitting) {
+    succeeds == (sitting.names.has(name) and (old @members).all(member => member.name != name))
+  }
+
+  claim if succeeds and @sitting is not none {
+    is_person(@members, name) and @members.filter(member => member.name != name) == old @members
+  }
 
   // Only six people can make a park too full to join, and no person is sent home to make room.
   claim if @sitting is none {
@@ -134,15 +155,40 @@ pub fn Park.join(edit self, name: Name, now: MonotonicTime, edit mail: List<Lett
 // Being a member again is all that it takes to be waited for, and to end the stand-in's work.
 fn Park.come_back(edit self, name: Name, now: MonotonicTime, edit mail: List<Letter>)
     fails Refusal {
+  claim if succeeds {
+    @members.filter(member => member.name != name) == old @members
+  }
+
   sitting = @sitting else panic("only a game has buses")
   bay = sitting.names.find(name) else fail Refusal.game_under_way
   if @has_member(name) { fail Refusal.game_under_way }
 
-  place = @members.find_where(member => sitting.bay_of(member.name) > bay) else @members.size
+  place = place_among(@members, sitting.names, bay)
+  prove @members[..place].filter(member => member.name != name) == @members[..place]
+  prove @members[place..].filter(member => member.name != name) == @members[place..]
   @members.insert(place, Member { name })
-  announce(@people(), "{name} takes the bus back.\n", edit mail)
-  reminder = narration.describe_last_call(sitting.game.last_calls[bay])
-  mail.push(Letter { to: name, text: reminder + sitting.view(name, now) })
+  prove @members == (old @members)[..place] + [Member { name }] + (old @members)[place..]
+
+  // Each member has a bus of their own, so the park can't be overfull.
+  proof pigeonhole(@members, member => member.name[..], sitting.names.map(other => other[..]))
+
+  mail.append(sitting.news_of_return(@people(), name, now))
+}
+
+// Where this bay's conductor belongs among the members. `names` has each bay's conductor.
+fn place_among(members: [Member], names: [Text], bay: Size) -> Size {
+  members.find_where(member => names.find(member.name) is some(theirs) and theirs > bay)
+    else members.size
+}
+
+fn Sitting.news_of_return(self, people: [Name], name: Name, now: MonotonicTime) -> List<Letter> {
+  var mail = List<Letter>()
+  announce(people, "{name} takes the bus back.\n", edit mail)
+
+  // Anyone may be using the name, so this mustn't give away a call in the open round.
+  reminder = narration.describe_last_call(@game.last_calls[@bay_of(name)])
+  mail.push(Letter { to: name, text: reminder + @view(name, now) })
+  mail
 }
 
 pub fn Park.hire(edit self, person: Name, name: Name, style: Style, edit mail: List<Letter>)

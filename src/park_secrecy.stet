@@ -71,6 +71,19 @@ inline fn Park.answer(
   none
 }
 
+// A secret doesn't show in what's said when a bus is taken back, even if it's that bus's own.
+proof fn return_tells_nothing(
+  a: Sitting,
+  b: Sitting,
+  people: [Name],
+  name: Name,
+  now: MonotonicTime,
+) {
+  require identical(a, Sitting { ..b, game: a.game })
+  require a.game.differs_only_in_moves(b.game), a.game.awaited_bays() == b.game.awaited_bays()
+  claim a.news_of_return(people, name, now) == b.news_of_return(people, name, now)
+}
+
 // Nor does a secret show in the answer to whatever anyone does next, or in when the round ends.
 pub fn move_stays_secret(
   take a: Park,
@@ -87,6 +100,12 @@ pub fn move_stays_secret(
   b_refusal = b.answer(name, action, now, edit b_mail)
   prove a_refusal == b_refusal
   prove differ_only_in_secrets(a, b)
+  prove if action is :join and a_refusal is none { a_mail == b_mail } by {
+    if a.sitting is some(one) and b.sitting is some(other) {
+      return_tells_nothing(one, other, a.people(), name, now)
+    }
+  }
+
   prove a_mail == b_mail by { cases action }  // Taking one action at a time keeps the search short.
   a_is_due = a.is_due(now)
   b_is_due = b.is_due(now)
