@@ -23,7 +23,7 @@ A game needs three conductors. To play alone, hire two that the server plays:
 
 | Command | What it does |
 |-|-|
-| `join NAME [PARK]` | Joins a park, which is `old` unless you name one. Each park has its own game |
+| `join NAME [PARK]` | Joins a park, which is `old` unless you name one. Each park has its own game. During one that you left, it takes your bus back |
 | `hire NAME [STYLE]` | Adds a computer conductor, who is `cheap`, `steady` (the default) or `loud` |
 | `fire NAME` | Sends a computer conductor home |
 | `start` | Starts the game, once three to six conductors are there, hired ones included |
@@ -44,6 +44,10 @@ either. You then stay, even past your idle time, until you catch up or have read
 The server saves nothing. It has no passwords or encryption, so anyone who can reach it can join a
 park that isn't playing, and anyone in a park may start its game. There's no cap for one address,
 since a club may share one, so one address can take nearly every connection.
+
+Hiring and firing have no limit in pace. Everyone is told of each, so a flood of them can put a slow
+reader 64 KB behind, which drops them. One person may keep a park to themselves, even `old`, by
+playing alone and starting each game at once. Others are told to try another.
 
 ## The rules
     park -+- nakawa -+- ntinda
@@ -92,7 +96,25 @@ most passengers waiting, and a tie goes to the first on the board.
   home. A park is forgotten when its last person leaves or is dropped, even during a game.
 - **Stand-ins.** If you leave during a game, for any reason, your move in the open round stands, or
   you rest if you made none. From the next round to open, a steady conductor works your bus under
-  your name, with its voice, riders and coins. It goes when the game ends.
+  your name, with its voice, riders and coins. It goes when you come back, or the game ends.
+
+## Coming back
+If you've left a game, however you left, connect again and type `join NAME [PARK]` as before. You take
+your bus back as it now stands, keep your old place in every list, and stay after the game. Everyone
+is told. You alone are reminded of the bus's last call, yours or the stand-in's, and then shown what
+`look` would show. A call in the open round is still secret, so the reminder is of the one before it.
+
+A move that the bus already has in the open round stands, even the stand-in's. If it has none and is
+in the park, you may move, and the round waits for you, though it gets no more time.
+
+- **The name is enough.** Anyone who types it while you're away gets your bus, and you can't have it
+  back while they're there.
+- **The server has to have seen you go.** If your connection dies without closing, you're refused for
+  as long as the server still sees you as connected. Every other join during a game is refused too,
+  including one under a hired conductor's name.
+- **Someone has to have stayed.** A park is forgotten when its last person leaves, so if you were
+  playing alone, there's no game to come back to.
+- **You may come back any number of times,** until the result is announced.
 
 ## What's proved
 **Boarding**
@@ -126,9 +148,9 @@ most passengers waiting, and a tie goes to the first on the board.
   the park the same, even as time runs out (src/park_order.stet). Playing a round depends on nothing
   but the game.
 - A round is due just when its time is up or no person who's still there can move, and advancing the
-  park then ends it. Neither moving nor leaving changes its deadline. Setting that deadline, and
-  that the server advances each park on time, are only tested. So is the course of a game: that it
-  has all its rounds, and then its last trips.
+  park then ends it. Moving, leaving and coming back don't change its deadline. Setting that
+  deadline, and that the server advances each park on time, are only tested. So is the course of a
+  game: that it has all its rounds, and then its last trips.
 
 **Silence**
 - A park says that a player's idle time is up just if it has no game, and both their last line and the
@@ -139,7 +161,8 @@ most passengers waiting, and a tie goes to the first on the board.
 **Secrecy**
 - Whichever move a park accepts, it announces the same words. Until the round is played, what the
   move was makes no difference to the park's answer to any join, leave, hire, fire, look, start or
-  move, including its refusals, or to when the round is due (src/park_secrecy.stet).
+  move, including its refusals, or to when the round is due (src/park_secrecy.stet). That covers a
+  join that takes back the very bus that moved.
 - Unless a move ends the round, the shared state delivers that announcement and nothing else. The
   proof stops there: the shared state's handling of other commands, and the connections, are only
   tested. Nothing checks how long a reply takes.
@@ -156,6 +179,15 @@ most passengers waiting, and a tie goes to the first on the board.
   Joining, hiring and firing send no person home, and change nothing if they're refused. Which
   conductor makes room, and that a park with no people is forgotten, are only tested.
 
+**Coming back**
+- During a game, a join is accepted just if a bus has that name and its conductor, person or hired, is
+  no longer in the park. That the server takes a person out just when their connection ends, and
+  never a hired conductor during a game, is only tested.
+- It adds them as a person, in the order of the bays, and changes nothing else in the park. Like
+  leaving, it touches no move, voice or deadline, so it can't give a bus a second move in a round.
+- Playing a round makes each call its bus's last, with that round's number, and every other bus keeps
+  the one that it had. That a game starts with none, and what's said to whom, are only tested.
+
 A proof covers the calls that return, and takes the map as it's written in src/routes.stet.
 
 ## What's only tested
@@ -163,8 +195,9 @@ A proof covers the calls that return, and takes the map as it's written in src/r
   (src/plain_game.tests), and have to agree on every move, event, rider and coin. That covers the map,
   the 8 seats, preferences and patience, and that no passenger is lost or doubled. Other tests
   cover who comes to the park.
-- **Computer conductors' calls.** In random games that people leave at random, each one's move is
-  worked out again from nothing but the printed board (src/computer_games.tests).
+- **Computer conductors' calls.** In random games that people leave and come back to at random, each
+  one's move is worked out again from nothing but the printed board (src/computer_games.tests). Each
+  reminder of a last call is checked against what was announced.
 - **What players are told.** The board is checked against the game, and its "about to climb off" and
   "back in" against what then happens.
 - **Secrecy on the wire.** The same scene is run with a call and with a rest, and every byte that the
@@ -174,8 +207,8 @@ A proof covers the calls that return, and takes the map as it's written in src/r
   delays and pauses, and two rounds have to come out the same. A player sits through random lines,
   passersby and games, and has to be dropped in the second after her idle time is up.
 - **Everything else around the game:** reading commands, the seed and the default schedule, the limits
-  on a connection, and players who act at once, hang up or stop reading. test/run.stet plays 50
-  games of six at once against the built server.
+  on a connection, and players who act at once, hang up, come back or stop reading. test/run.stet
+  plays 50 games of six at once against the built server.
 
 Indexes and arithmetic that aren't proved safe are checked at run time. A failure there undoes that
 one change, and other parks carry on. If it's in playing a round, that park is stuck until the server
