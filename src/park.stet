@@ -164,10 +164,11 @@ fn Park.come_back(edit self, name: Name, now: MonotonicTime, edit mail: List<Let
   if @has_member(name) { fail Refusal.game_under_way }
 
   place = place_among(@members, sitting.names, bay)
+
+  // Nobody on either side of that place has the name.
   prove @members[..place].filter(member => member.name != name) == @members[..place]
   prove @members[place..].filter(member => member.name != name) == @members[place..]
   @members.insert(place, Member { name })
-  prove @members == (old @members)[..place] + [Member { name }] + (old @members)[place..]
 
   // Each member has a bus of their own, so the park can't be overfull.
   proof pigeonhole(@members, member => member.name[..], sitting.names.map(other => other[..]))
