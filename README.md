@@ -114,7 +114,8 @@ in the park, you may move, and the round waits for you, though it gets no more t
   including one under a hired conductor's name.
 - **Someone has to have stayed.** A park is forgotten when its last person leaves, so if you were
   playing alone, there's no game to come back to.
-- **You may come back any number of times,** until the result is announced.
+- **You may come back any number of times,** until the result is announced, and at any pace. As with
+  hiring, a flood of returns can get a slow reader dropped, and here that's in the middle of a game.
 
 ## What's proved
 **Boarding**
