@@ -118,16 +118,22 @@ in the park, you may move, and the round waits for you, though it gets no more t
   hiring, a flood of returns can get a slow reader dropped, and here that's in the middle of a game.
 
 ## What's proved
+The proofs are about the rules of a park and its game, with the map as it's written in
+src/routes.stet. They cover the steps that finish, and most don't rule out a crash. The server's own
+work is only tested: that it reads each line, passes on the right name, move, round and time, checks
+each park's clock on time, and sends the right words to the right people.
+
 **Boarding**
 - Whoever is newly aboard a bus after a round heard its call in that round. Its route includes her
-  stop, and she's down for the fare that was called, which she can afford.
+  stop, and she's down for the fare that was called, which she can afford. That her fare stays the
+  same while she waits, whatever is called later, is only tested.
 - When the crowd has chosen, nobody is left standing while a bus that suits her has room, apart from
   the one that she avoids. Which bus she likes best, and that each round lets the crowd choose, are
   only tested.
-- No bus holds more riders than seats. A bus in the park leaves in a round just if it's then full.
+- No bus holds more riders than seats. A bus in the park leaves in a round exactly when it's full.
 - The crowd is always in order of how long each has stood, and nobody stands for a fifth round.
-  Riders who are returned to it go to the back, and count their rounds afresh. Who climbs off, and
-  that nobody walks away early, are only tested.
+  Riders who climb off go to the back, and count their rounds afresh. Who climbs off, and that nobody
+  walks away early, are only tested.
 - Calling louder never loses you a listener, and never wins one for a rival.
 
 **Fares and voice**
@@ -138,58 +144,56 @@ in the park, you may move, and the round waits for you, though it gets no more t
   Everyone else gets 2 back, up to 20, even on the road.
 
 **Moves and the clock**
-- A park gives a move to the bus that has its player's name, whoever has left, and to no other. It
-  accepts the move just if the round is open and has time left, the move names that round (or none,
-  with a pause of 1s or more), that bus is in the park and hasn't moved, and there's voice for it.
-  That the server passes on the right name, move, round and time is only tested.
-- A move that names a round is accepted in no other, and playing a round uses up its moves. Once it's
-  accepted, a repeat is refused and changes nothing for the rest of that game, whatever anyone does
-  and with any pause (src/park_order.stet). Which refusal it gets is only tested.
-- If two players' moves would each be accepted alone, both are accepted in either order, and leave
-  the park the same, even as time runs out (src/park_order.stet). Playing a round depends on nothing
-  but the game.
-- A round is due just when its time is up or no person who's still there can move, and advancing the
-  park then ends it. Moving, leaving and coming back don't change its deadline. Setting that
-  deadline, and that the server advances each park on time, are only tested. So is the course of a
-  game: that it has all its rounds, and then its last trips.
+- Your move goes to the bus that has your name, whoever has left, and to no other. It's accepted
+  exactly when the round is open and has time left, the move names that round (or none, with a pause
+  of 1s or more), and your bus is in the park, hasn't moved and has the voice for it.
+- A move that names its round is accepted in no other. Once such a move is accepted, a repeat is
+  refused and changes nothing for the rest of that game (src/park_order.stet). Which refusal it gets
+  is only tested. A move that names no round has no such protection: a late repeat can be played in
+  the next round.
+- If two players' moves both arrive in time, and each would be accepted alone, both are accepted in
+  either order, and leave the park the same (src/park_order.stet). A round's outcome depends on nothing
+  but the state of the game. A move that's sent just as its connection breaks may never be read.
+- A park ends a round exactly when it finds that the time is up, or that no person who's still there
+  can move. Moving, leaving and coming back don't change the deadline. Setting that deadline is only
+  tested, and so is that a game has all its rounds, and then its last trips.
 
 **Silence**
-- A park says that a player's idle time is up just if it has no game, and both their last line and the
-  end of its last game are at least that long ago. Joining, leaving, hiring and firing don't move
-  that end. Noting when a line came, dropping the player then and no sooner, and timing a visitor are
+- Your idle time is up exactly when your park has no game, and both your last line and the end of its
+  last game are at least that long ago. Others' joining, leaving, hiring and firing don't restart it.
+  Noting when a line came, dropping you then and no sooner, and timing someone who hasn't joined are
   only tested.
 
 **Secrecy**
-- Whichever move a park accepts, it announces the same words. Until the round is played, what the
+- Whatever your move is, the park announces it in the same words. Until the round is played, what the
   move was makes no difference to the park's answer to any join, leave, hire, fire, look, start or
-  move, including its refusals, or to when the round is due (src/park_secrecy.stet). That covers a
+  move, including its refusals, or to when the round ends (src/park_secrecy.stet). That covers a
   join that takes back the very bus that moved.
-- Unless a move ends the round, the shared state delivers that announcement and nothing else. The
-  proof stops there: the shared state's handling of other commands, and the connections, are only
-  tested. Nothing checks how long a reply takes.
+- Unless your move ends the round, the server adds nothing to that announcement as it queues it for
+  the players. That it adds nothing to the park's other answers is only tested. Nothing checks how
+  long a reply takes.
 
 **Computer conductors**
 - Its move depends only on its style, its voice, its load and destination, and how many wait for each
   stop. That the board shows those, and which destination, fare and loudness it picks, are only tested.
-- It rests just if it has less than 4 voice, and never calls a route that misses one of its riders.
-- As a round opens, each one in the park makes the move that it would choose if nobody had moved. The
-  game checks that move as it does a person's, and never refuses it. A leaver's bus is then played
-  as steady, and the bus of a person who's still there gets no move.
+- It rests exactly when it has less than 4 voice, and never calls a route that misses one of its riders.
+- When computer conductors move, each one in the park makes the move that it would choose if nobody
+  had moved, and a stand-in plays as steady. The game checks that move as it does a person's, and
+  never refuses it. That they move as every round opens, in the styles that they were hired with, is
+  only tested.
 - As time passes in a game, a person who's there and hasn't moved is given no move and loses no voice.
-- Between games, a join is accepted just if the name is free and fewer than six people are there.
+- Between games, a join is accepted exactly when the name is free and fewer than six people are there.
   Joining, hiring and firing send no person home, and change nothing if they're refused. Which
   conductor makes room, and that a park with no people is forgotten, are only tested.
 
 **Coming back**
-- During a game, a join is accepted just if a bus has that name and its conductor, person or hired, is
-  no longer in the park. That the server takes a person out just when their connection ends, and
-  never a hired conductor during a game, is only tested.
-- It adds them as a person, in the order of the bays, and changes nothing else in the park. Like
+- During a game, a join is accepted exactly when a bus has that name and its conductor, person or
+  hired, is no longer in the park. That the server takes a person out when their connection ends and
+  no sooner, and never takes out a hired conductor during a game, is only tested.
+- Coming back puts you in your old place in the list, and changes nothing else in the park. Like
   leaving, it touches no move, voice or deadline, so it can't give a bus a second move in a round.
-- Playing a round makes each call its bus's last, with that round's number, and every other bus keeps
-  the one that it had. That a game starts with none, and what's said to whom, are only tested.
-
-A proof covers the calls that return, and takes the map as it's written in src/routes.stet.
+- Once a round is played, each call in it is remembered as its bus's last call, with the round's
+  number. A bus that didn't call keeps the one that it had. That a game starts with none is only tested.
 
 ## What's only tested
 - **The rest of the rules.** Random games are played beside a plain version of the rules
