@@ -821,6 +821,30 @@ test "a player who reads nothing for a minute is dropped, and one who catches up
   })
 }
 
+test "the lost time replaces that minute, for a player or a visitor" {
+  lost_time = each(5s, 3m)
+  greeting = each("join bob\n", "")
+  with_options(["--lost-time", "{lost_time}"], () => {
+    _ = send("bob", greeting)
+    help = send("bob", "help\n")
+    flood = "help\n".repeat(100)
+    _ = write_bytes("bob", flood, 0s)
+    wait(lost_time - 1s)
+    expect receive("bob") == help.repeat(100)
+
+    _ = write_bytes("bob", flood, 0s)
+    wait(lost_time + 2s)
+    expect write_bytes("bob", "", 1s).is_closed()
+  })
+}
+
+test "--help covers the lost time, which has to be over 0s" {
+  scenarios.run(main, autostart: false, () => {
+    expect scenarios.run_command("--help").stdout.contains("--lost-time")
+    expect scenarios.run_command("--listen 127.0.0.1:8090 --lost-time 0s").exit_code == 2
+  })
+}
+
 test "a player who quits frees their name, and the others are told" {
   with_server(() => {
     for name in ["ann", "bob"] { _ = send(name, "join {name}\n") }

@@ -11,11 +11,12 @@ import ./state { Player, Shared }
 const max_line_size = 256
 const last_chance = 100ms  // how long to listen for a line before dropping a silent player
 
-pub fn options(idle_time: Duration) -> listener.Options {
+pub fn options(idle_time: Duration, lost_time: Duration) -> listener.Options {
   listener.Options {
     files_per_connection: 0,
     memory_per_connection: 128 << 10,  // an outbox, and the one before it that's being sent
     idle_timeout: idle_time,           // for a visitor
+    write_timeout: lost_time,
     shutdown_timeout: 4s,
     limits: tasks.Limits { cpu: :per_slice(10s), memory: 1 << 20 },
   }
