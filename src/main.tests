@@ -838,6 +838,38 @@ test "the lost time replaces that minute, for a player or a visitor" {
   })
 }
 
+// More news for a player, this long after the last.
+data Burst { after_seconds: BurstGap, hirings: Hirings }
+
+type BurstGap = Int where 0 <= it <= 9
+type Hirings = Int where 1 <= it <= 150
+type Bursts = List<Burst> where it.size <= 3
+
+test "a player who receives nothing leaves in the lost time, whatever else is sent to them" (
+  bursts: Bursts,
+  is_send_held_up: Bool,
+) {
+  set_time_limit(120s)
+  with_options(["--lost-time", "30s"], () => {
+    for name in ["ann", "bob"] { _ = send(name, "join {name}\n") }
+    _ = receive("ann")
+    help = send("bob", "help\n")
+
+    // In a scene, her machine takes 32 KB, and the server's holds as much again.
+    count = (if is_send_held_up { 64 << 10 } else { 32 << 10 }) / help.size + 1
+    since = checkpoint()
+    _ = write_bytes("ann", "help\n".repeat(count), 0s)
+    for burst in bursts {
+      wait(1s * burst.after_seconds)
+      expect not send("bob", "hire kato\nfire kato\n".repeat(burst.hirings)).contains("gone home")
+    }
+
+    news = write_bytes_until("bob", "", 1m, reply => not reply.bytes().is_empty())
+    expect news.bytes() == "ann has gone home.\n"
+    expect 30s <= time_since(since) - 100ms <= 32s
+  })
+}
+
 test "--help covers the lost time, which has to be over 0s" {
   scenarios.run(main, autostart: false, () => {
     expect scenarios.run_command("--help").stdout.contains("--lost-time")

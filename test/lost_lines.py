@@ -1,8 +1,11 @@
 #!/usr/bin/env python3
 # Tests --lost-time against the built server, since it turns on what real TCP acknowledges. It's in
 # Python because a line is killed with a socket filter, which Stet can't attach.
+import contextlib
 import ctypes
+import itertools
 import os
+import select
 import socket
 import struct
 import subprocess
@@ -18,8 +21,10 @@ ANN_IS_GONE = "ann has gone home. A stand-in takes the bus.\n"
 
 
 class Client:
-    def __init__(self):
+    def __init__(self, receive_buffer=None):
         self.socket = socket.socket()
+        if receive_buffer:
+            self.socket.setsockopt(socket.SOL_SOCKET, socket.SO_RCVBUF, receive_buffer)
         self.socket.settimeout(10)
         self.socket.setsockopt(socket.IPPROTO_TCP, socket.TCP_NODELAY, 1)
         self.socket.connect(("127.0.0.1", PORT))
@@ -41,6 +46,11 @@ class Client:
         self.send(line)
         return self.read_until(ending)
 
+    def hears_within(self, seconds, text):
+        if select.select([self.socket], [], [], seconds)[0]:
+            self.unread += self.socket.recv(1 << 16).decode()
+        return text in self.unread
+
     def go_dead(self):
         """From now on, every packet to this socket is dropped, and nothing closes."""
         drop_all = ctypes.create_string_buffer(struct.pack("HBBI", 0x06, 0, 0, 0))
@@ -48,8 +58,8 @@ class Client:
         self.socket.setsockopt(socket.SOL_SOCKET, SO_ATTACH_FILTER, program)
 
 
-def gather(park):
-    players = [Client(), Client(), Client()]
+def gather(park, anns_buffer=None):
+    players = [Client(anns_buffer), Client(), Client()]
     for name, player in zip(["ann", "bob", "cy"], players):
         player.ask(f"join {name} {park}", f"{name} pulls in.")
     for player in players:
@@ -98,7 +108,47 @@ def a_quiet_player_keeps_her_bus(park):
     ann.ask("rest round 1", "ann is ready.\n\n--- What happened in round 1")
 
 
-CASES = [(a_dead_line_frees_its_bus,), (a_quiet_player_keeps_her_bus,)]
+def whoever_receives_nothing_leaves_on_time(park, fault, is_playing, keeps_typing):
+    players = gather(park, anns_buffer=4096)
+    ann, bob, cy = start_game(players) if is_playing else players
+    if fault == "dead":
+        ann.go_dead()
+        time.sleep(LOST_TIME + 1)  # This doesn't count, since nothing is waiting.
+
+    since = time.monotonic()
+    if fault == "dead":
+        bob.send("rest round 1" if is_playing else "hire kato")
+    else:
+        ann.send("help\n" * 10)  # It's more than her machine holds, and less than the server's.
+
+    while not bob.hears_within(0.1, "ann has gone home.") and time.monotonic() - since < 10:
+        if keeps_typing:
+            with contextlib.suppress(ConnectionError):
+                ann.send("look")
+    expect_lost_on_time(since)
+
+
+def a_slow_reader_stays_and_loses_nothing(park, help_count):
+    ann, bob, cy = gather(park, anns_buffer=4096)
+    help = ann.ask("help\nlook", "Here: ").removesuffix("Here: ")
+    ann.read_until("\n")
+    ann.send("help\n" * help_count + "look")
+    for _ in range(12 * LOST_TIME):
+        time.sleep(0.25)
+        ann.unread += ann.socket.recv(2048).decode()
+    assert not bob.hears_within(0, "ann has gone home."), "she was dropped"
+    assert ann.read_until("Here: ") == help * help_count + "Here: ", "she missed something"
+
+
+CASES = [
+    (a_dead_line_frees_its_bus,),
+    (a_quiet_player_keeps_her_bus,),
+    *itertools.product(
+        [whoever_receives_nothing_leaves_on_time], ["dead", "unread"], [False, True], [False, True]
+    ),
+    (a_slow_reader_stays_and_loses_nothing, 30),
+    (a_slow_reader_stays_and_loses_nothing, 2000),  # The server's writes have to wait.
+]
 
 
 def main():
