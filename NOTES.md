@@ -28,6 +28,7 @@
     place in a park between games. A move that a stand-in made while they were away stands.
 13. Leaving and coming back never gives a bus a second move in a round, or a round more time.
 14. Nobody takes a bus from a person who's still there.
+15. A dead line frees its bus in the lost time, and a player who's only quiet keeps theirs.
 
 ## Other rules that a player would notice
 - Three passengers for each bus arrive in each round, and a third of them are a party for one stop.
@@ -60,8 +61,10 @@
   conductor's), or for `hire` the park is full. Nobody else is told.
 - The first word after `hire` is always the name, so `hire loud` hires a steady conductor called loud.
 - Names of conductors and parks are 1 to 12 letters (a to z) or digits. Case never matters.
-- A connection is closed for a line of over 256 bytes, or for falling 64 KB behind or reading nothing
-  of what's waiting for a minute. Before joining, it's also closed for a line that's no command.
+- A connection is closed for a line of over 256 bytes, or for falling 64 KB behind. Before joining,
+  it's also closed for a line that's no command, or once a reply has been held up for the lost time.
+- Typing doesn't put off the lost time. A player who is lost gets no goodbye, and their connection is
+  reset.
 - Part of a line doesn't end a player's silence, though it does a visitor's. A player whose idle time
   is up stays if their line arrives, or their game starts, in the next tenth of a second.
 - If a line closes the connection, the reply ends with "Goodbye." A connection that begins as HTTP,

@@ -33,13 +33,22 @@ A game needs three conductors. To play alone, hire two that the server plays:
 | `look`, `map`, `help`, `quit` | Shows the board, the routes or the rules, or leaves |
 
 The server's options are `--rounds 15`, `--round-time 45s`, `--pause 2s` (between rounds),
-`--idle-time 10m` and `--seed N`, which gives games with equally many conductors the same passengers.
+`--idle-time 10m`, `--lost-time 1m` and `--seed N`, which gives games with equally many conductors the
+same passengers.
 
 While your park has no game, or before you join one, you're disconnected once you've been silent for
 the idle time, which has to be over 0s. That counts from your own last line, even a blank or refused
 one, or from the end of your park's last game if that's later. During a game, you may be silent for
 any time. While you've stopped reading and the server can't send to you, it can't see your lines
-either. You then stay, even past your idle time, until you catch up or have read nothing for a minute.
+either. You then stay, even past your idle time, until you catch up or the lost time is up.
+
+The lost time has to be over 0s too. Once something sent to you has waited that long, with none of
+what's waiting getting through to your machine, you leave as if you had hung up, at most two seconds
+later. That holds in a game or between games, however little is waiting. As long as your machine
+receives what's sent, you needn't type anything. If you stop reading, it receives until its buffer is
+full, and may take no more until you've read most of that. So a very slow reader who is that far
+behind can be dropped too. The system may give up on a dead line before a long lost time is up: after
+a few minutes with nothing waiting, or else about a quarter of an hour.
 
 The server saves nothing. It has no passwords or encryption, so anyone who can reach it can join a
 park that isn't playing, and anyone in a park may start its game. There's no cap for one address,
@@ -109,9 +118,9 @@ in the park, you may move, and the round waits for you, though it gets no more t
 
 - **The name is enough.** Anyone who types it while you're away gets your bus, and you can't have it
   back while they're there.
-- **The server has to have seen you go.** If your connection dies without closing, you're refused for
-  as long as the server still sees you as connected. Every other join during a game is refused too,
-  including one under a hired conductor's name.
+- **The server has to have seen you go.** If your connection dies without closing, you're refused until
+  the next thing that's sent to you has waited for the lost time. Every other join during a game is
+  refused too, including one under a hired conductor's name.
 - **Someone has to have stayed.** A park is forgotten when its last person leaves, so if you were
   playing alone, there's no game to come back to.
 - **You may come back any number of times,** until the result is announced, and at any pace. As with
@@ -211,6 +220,8 @@ each park's clock on time, and sends the right words to the right people.
 - **Repeats and silence on the wire.** A round's moves are sent in random orders, with random repeats,
   delays and pauses, and two rounds have to come out the same. A player sits through random lines,
   passersby and games, and has to be dropped in the second after her idle time is up.
+- **The lost time.** test/lost_lines.py drops every packet to a player of the built server, or leaves
+  her replies unread, and she has to leave on time. Quiet players and slow readers have to stay.
 - **Everything else around the game:** reading commands, the seed and the default schedule, the limits
   on a connection, and players who act at once, hang up, come back or stop reading. test/run.stet
   plays 50 games of six at once against the built server.

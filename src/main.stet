@@ -34,7 +34,7 @@ fn main() {
       address.port,
       talk.options(idle_time, lost_time),
       port => Console.line("listening on {address.line_with_port(port)}"),
-      connection => talk.handle_connection(edit connection),
+      connection => talk.handle_connection(edit connection, lost_time),
       talk.send_goodbye,
       background: state.run_clock,
     )

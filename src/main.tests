@@ -609,6 +609,39 @@ test "a line that's too long ends the connection, and frees the name" {
   })
 }
 
+test "replies to lines that come together keep their order, through a join and up to a bad line" {
+  with_server(() => {
+    _ = receive("ann")
+    map = send("ann", "map\n")
+    here = "Here: ann. Waiting for 2 more.\n"
+    expect send("ann", "map\njoin ann\nlook\nmap\n{"x".repeat(257)}\n")
+      == "{map}ann pulls in. {here}{here}{map}Sorry: that line is too long. Goodbye.\n"
+  })
+}
+
+test "a shutdown gives a player who is behind a moment to catch up" {
+  is_own_doing = each(true, false)
+  with_server(() => {
+    for name in ["ann", "bob"] { _ = send(name, "join {name}\n") }
+    _ = receive("ann")
+    if is_own_doing {
+      _ = write_bytes("ann", "help\n".repeat(40), 0s)
+    } else {
+      for _ in 0..7 { _ = send("bob", "hire kato\nfire kato\n".repeat(90)) }
+    }
+
+    (_, rest) = tasks.all(
+      () => send_sigterm(),
+      () => {
+        wait(1s)
+        receive("ann")
+      },
+    )
+
+    expect rest.size > 64 << 10 and rest.ends_with("The server is closing. Goodbye.\n")
+  })
+}
+
 test "a line may have 256 bytes, and no more" {
   ending = each("\n", "\r\n")
   with_server(() => {

@@ -6,6 +6,7 @@ import server/listener
 import ./command { parse_command }
 import ./help
 import ./routes
+import ./sender { Sender }
 import ./state { Player, Shared }
 
 const max_line_size = 256
@@ -16,7 +17,7 @@ pub fn options(idle_time: Duration, lost_time: Duration) -> listener.Options {
     files_per_connection: 0,
     memory_per_connection: 128 << 10,  // an outbox, and the one before it that's being sent
     idle_timeout: idle_time,           // for a visitor
-    write_timeout: lost_time,
+    write_timeout: lost_time,          // for a visitor
     shutdown_timeout: 4s,
     limits: tasks.Limits { cpu: :per_slice(10s), memory: 1 << 20 },
   }
@@ -36,13 +37,13 @@ fn leave(player: Player) {
   shared_state.change(Shared, (state, tx) => state.leave(edit tx, player))
 }
 
-pub fn handle_connection(edit connection: listener.Connection) {
+pub fn handle_connection(edit connection: listener.Connection, lost_time: Duration) {
   connection.send(greeting)
   membership = serve_visitor(edit connection) else return
 
-  // `wait_for_activity` times a player's silence. During a game, keepalive drops a dead one.
+  // `wait_for_activity` times a player's silence, and their Sender notices a dead line.
   connection.idle_timeout = forever
-  serve_player(edit connection, membership.player)
+  serve_player(edit connection, membership.player, lost_time)
 }
 
 // Answers a visitor until they join a park. Returns none if the connection should end instead.
@@ -71,6 +72,7 @@ fn serve_visitor(edit connection: listener.Connection) -> Membership? {
       }
       :in_park(_) => connection.send(sorry("first type join NAME"))
       :join(name, park) => {
+        connection.flush()  // What a player's Sender writes mustn't overtake an earlier reply.
         player = Player { park, name }
         shared_state.change(Shared, (state, tx) => state.join(edit tx, player)) catch e {
           connection.send(sorry(e.explanation()))
@@ -84,16 +86,19 @@ fn serve_visitor(edit connection: listener.Connection) -> Membership? {
 }
 
 // Replies go through the outbox too, which keeps them in order with the park's announcements.
-fn serve_player(edit connection: listener.Connection, player: Player) {
+fn serve_player(edit connection: listener.Connection, player: Player, lost_time: Duration) {
+  var sender = Sender(connection.socket, lost_time)
   var last_line = Clock.monotonic()
   loop {
     outbox = shared_state.change(Shared, (state, _) => state.take_outbox(player))
-    connection.send(outbox.text)
-    if outbox.is_last { return }
+    if outbox.is_last { return sender.send(outbox.text) }
+
+    // The replies to lines that came together go out together.
+    if is_line_ready(connection) { sender.hold(outbox.text) } else { sender.send(outbox.text) }
 
     connection.mark_idle()
     line = connection.read_line_or(max_line_size, player.output_key(), () => true) else {
-      wait_for_activity(edit connection, player, last_line)
+      wait_for_activity(edit connection, player, last_line, sender.time_until_check())
       continue
     }
 
@@ -107,7 +112,7 @@ fn serve_player(edit connection: listener.Connection, player: Player) {
     match command {
       :help => tell(player, help.rules())
       :map => tell(player, routes.describe_routes())
-      :quit => return connection.send("Goodbye.\n")
+      :quit => return sender.send("Goodbye.\n")
       :join(_, _) => tell(player, sorry("you're already in a park"))
       :in_park(action) => {
         shared_state.change(Shared, (state, tx) => state.run(edit tx, player, action)) catch e {
@@ -118,18 +123,24 @@ fn serve_player(edit connection: listener.Connection, player: Player) {
   }
 }
 
-// Waits for more input, for something to send, or for the player's idle time to run out. Fails with
-// `:idle` if it already has.
+// Whether the next line can be read without waiting or failing.
+fn is_line_ready(connection: listener.Connection) -> Bool {
+  connection.buffered().first_items(max_line_size + 1).has('\n')
+}
+
+// Waits up to `max_wait` for more input, for something to send, or for the player's idle time to
+// run out. Fails with `:idle` if it already has.
 fn wait_for_activity(
   edit connection: listener.Connection,
   player: Player,
   last_line: MonotonicTime,
+  max_wait: Duration,
 ) {
   time_left = idle_time_left(player, last_line)
   if time_left > 0s {
     _ = connection.wait_for_more_input_or(
       player.output_key(),
-      time_left,
+      min(time_left, max_wait),
       () => shared_state.read(Shared, state => state.has_output(player)),
     )
     return
