@@ -148,3 +148,18 @@ test "at the end, a bus that has left is paid and one that hasn't is not" {
   _ = game.finish_trips()
   expect game.buses.map(bus => bus.takings) == [40, 0, 0]
 }
+
+// Players share seeds, so a change to how the game draws its numbers mustn't alter these.
+test "a seed keeps its passengers, down to the last of a game" {
+  (players, expected) = each(
+    (3, "entebbe back 5 3, ntinda middle 6 3, entebbe front 7 4"),
+    (4, "nakawa back 3 4, kireka middle 4 3, entebbe middle 7 4"),
+    (5, "entebbe back 9 3, nateete front 6 2, kajjansi back 7 2"),
+    (6, "entebbe back 9 3, kibuye front 5 2, ntinda middle 6 4"),
+  )
+  var game = Game.new(PlayerCount(players), 15, 7)
+  while not game.is_over() { _ = game.play_round() }
+  last = game.crowd.last_items(3).map(waiting => waiting.passenger)
+  expect last.map(one => "{one.stop.name} {one.row.name} {one.purse} {one.patience}").join(", ")
+    == expected
+}

@@ -193,6 +193,29 @@ test "calls that arrive at once, in any order, board the same passengers" {
   })
 }
 
+test "three equal calls come out the same on a fresh server, in each of the six orders" {
+  var stories = Set<Text>()
+  for first in names {
+    for second in names.filter(name => name != first) {
+      order = [first, second] + names.filter(name => name != first and name != second)
+      with_options(["--pause", "0s"], () => {
+        _ = join_and_start() + receive("cy")
+        var seen = ""
+        for name in order {
+          reply = send(name, "call mukono 3 9 round 1\n")
+          if name == "cy" { seen.add(reply) }
+        }
+
+        seen.add(receive("cy"))
+        expect seen.contains("=== Round 2")
+        _ = stories.add(seen.cut_text("--- What happened").1 else panic("no round was played"))
+      })
+    }
+  }
+
+  expect stories.size == 1
+}
+
 fn time_since(since: Checkpoint) -> Duration { Duration.from_ms(checkpoint().at - since.at) }
 
 fn wait_until(since: Checkpoint, time: Duration) { wait(time - time_since(since)) }
