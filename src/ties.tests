@@ -1,7 +1,11 @@
 // Ties between buses fall evenly, whatever their bays.
+import random
+import ./boarding { Waiting, board }
+import ./bus { Bus }
 import ./calls { Call }
 import ./computer { choose_move }
 import ./game { Game, PlayerCount }
+import ./passengers { Passenger, random_passenger }
 
 const game_count = 2000
 const to_mukono = Call { destination: :mukono, fare: 3, loudness: 9 }
@@ -44,4 +48,56 @@ test "two steady conductors earn about the same, whichever was hired first" {
   }
 
   expect katos_lead.abs() < 5 * game_count
+}
+
+// What a bay's conductor does. The first two are equally good to a passenger for nakawa.
+type Offer = best | best_by_another_route | dearer | silent
+
+fn Offer.call(self) -> Call? {
+  match self {
+    :best => to_mukono
+    :best_by_another_route => Call { ..to_mukono, destination: :ntinda }
+    :dearer => Call { ..to_mukono, fare: 9 }
+    :silent => none
+  }
+}
+
+fn tied_bays(offers: [Offer]) -> List<Int> {
+  List
+    .filled_by(offers.size, bay => bay)
+    .filter(bay => offers[bay] is :best | :best_by_another_route)
+}
+
+// Which bus she boards if she's alone in the park, and they're all empty.
+fn bay_taken(passenger: Passenger, offers: [Offer], round: Int) -> Int {
+  calls = offers.map(offer => offer.call())
+  var buses = calls.map(_ => Bus.new())
+  for bay, call in calls {
+    if call is some(made) { _ = buses[bay].set_sign(made.destination) }
+  }
+
+  _ = board(edit buses, [Waiting { passenger, since_round: round }], calls, round)
+  buses.find_where(bus => not bus.riders.is_empty()) else panic("she took no bus")
+}
+
+// A rider who climbs off chooses again, so her first tie mustn't sway her second.
+test "any buses that tie have even chances, and have them afresh in a later round" (
+  players: PlayerCount,
+  first_offers: [Offer; 6],
+  later_offers: [Offer; 6],
+) {
+  set_time_limit(120s)
+  first = first_offers[..players]
+  later = later_offers[..players]
+  ways = tied_bays(first).size * tied_bays(later).size
+  var rng = random.new(1), counts = Map<(Int, Int), Int>()
+  for id in 0..400 * ways {
+    passenger = Passenger { ..random_passenger(edit rng, id, :nakawa, players), purse: 9 }
+    counts.increment((bay_taken(passenger, first, 1), bay_taken(passenger, later, 2)))
+  }
+
+  // Even chances give each way 400, with a standard deviation of under 20.
+  for one in tied_bays(first) {
+    for other in tied_bays(later) { expect 300 <= (counts.get((one, other)) else 0) <= 500 }
+  }
 }
