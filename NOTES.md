@@ -1,6 +1,10 @@
 # Notes
 
 ## Open questions about the spec
+- Should riders who climb off several buses at once rejoin the crowd in a random order? Here they go
+  in the order of those buses' bays. That sways no passenger's choice between buses, but it settles
+  who chooses first. Changing it would change games that have no tie, which a seed has to keep. Over
+  40,000 games of conductors who all call alike, bays' averages differed by half a coin at most.
 - Should "Last call" tell of a call in the round that's still open? Here it doesn't, whether the call
   is the person's or the stand-in's. The name is enough to take a bus back, so a rival could read the
   call that way before making their own, against rule 4. It tells of the last call in a played round.
@@ -29,13 +33,12 @@
 13. Leaving and coming back never gives a bus a second move in a round, or a round more time.
 14. Nobody takes a bus from a person who's still there.
 15. A dead line frees its bus in the lost time, and a player who's only quiet keeps theirs.
+16. A conductor's bay gives no advantage with any passenger.
 
 ## Other rules that a player would notice
 - Three passengers for each bus arrive in each round, and a third of them are a party for one stop.
   Two such groups arrive before the first round. Nearer stops are more popular.
 - A passenger can pay from 2 to 6 coins more than the number of stops that she rides.
-- Between buses that she likes equally, a passenger takes the first from a bay that's drawn for her
-  at random.
 - A passenger who is still standing after four rounds walks away. One who climbs off goes to the back
   of the crowd, and that round is the first of her four.
 - A rider who is put off by a new destination can board a rival's bus in the same round.

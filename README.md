@@ -79,7 +79,8 @@ playing alone and starting each game at once. Others are told to try another.
   heard at the front of the crowd, 2 in the middle and 3 at the back.
 - **Boarding.** Passengers choose one by one, longest standing first. Each considers the buses that
   she hears, that go by her stop, that she can pay for and that have room. She takes the best by
-  `reach - 2 x fare - empty seats`, so a bus that's nearly full draws a crowd.
+  `reach - 2 x fare - empty seats`, so a bus that's nearly full draws a crowd. If several tie for
+  best, each has an even chance of her, whatever its bay. The same seed and moves give the same draws.
 - **Patience.** A rider climbs off if you haven't left 2 to 4 rounds after she boarded, or if you
   call a route that misses her stop. She then avoids your bus until she has climbed off another.
 - **The road.** A full bus makes one stop each round, and is back for the round after it reaches its

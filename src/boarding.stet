@@ -52,7 +52,7 @@ pub fn board(edit buses: List<Bus>, crowd: [Waiting], calls: [Call?], round: Int
   for waiting in crowd {
     passenger = waiting.passenger
     empty_seats = buses.map(bus => bus.empty_seats())
-    if passenger.choose_bay(calls, empty_seats, waiting.shunned) is some(bay) {
+    if passenger.choose_bay(calls, empty_seats, waiting.shunned, round) is some(bay) {
       call = calls[bay] else panic("she only chooses a bus that called")
       buses[bay].admit(Rider { passenger, fare: call.fare, boarded_in_round: round })
     } else {

@@ -2,7 +2,7 @@ import ./routes { Stop }
 
 fn crowd_for(stop: Stop, count: Size) -> List<Waiting> {
   List.filled_by(count, id => {
-    passenger = Passenger { id, stop, row: :front, purse: 5, patience: 2, nearest_bay: id % 2 }
+    passenger = Passenger { id, stop, row: :front, purse: 5, patience: 2, tie_seed: u64(id) }
     Waiting { passenger, since_round: 1 }
   })
 }
@@ -27,6 +27,7 @@ test "the last seat goes to whoever has waited longest" {
   expect standing == [8, 9]
 }
 
+// The first passenger's draw happens to fall on bay 0.
 test "one rider draws the next, and the rival gets the overflow" {
   (riders, standing) = outcome(crowd_for(:nakawa, 10), [to_kireka, to_kireka])
   expect riders == [[0, 1, 2, 3, 4, 5, 6, 7], [8, 9]]

@@ -1,5 +1,5 @@
 fn rider(stop: Stop, fare: Fare = 3, patience: Int = 2) -> Rider {
-  passenger = Passenger { id: 0, stop, row: :front, purse: 9, patience, nearest_bay: 0 }
+  passenger = Passenger { id: 0, stop, row: :front, purse: 9, patience, tie_seed: 0 }
   Rider { passenger, fare, boarded_in_round: 1 }
 }
 

@@ -76,7 +76,7 @@ fn Game.add_newcomers(edit self) {
   for at in 0..newcomers_per_bus * @buses.size {
     stop = if at % newcomers_per_bus == 0 { party_stop } else { random_stop(edit @rng) }
     @passengers_so_far += 1
-    passenger = random_passenger(edit @rng, @passengers_so_far, stop, @buses.size)
+    passenger = random_passenger(edit @rng, @passengers_so_far, stop)
     @crowd.push(Waiting { passenger, since_round: @round })
   }
 }

@@ -8,7 +8,7 @@ fn call(destination: Stop, fare: Fare, loudness: Loudness) -> Move {
 // A game of three, with only these people in the park.
 fn game_with(count: Size, stop: Stop, patience: Int = 2) -> Game {
   crowd = List.filled_by(count, at => {
-    passenger = Passenger { id: -1 - at, stop, row: :front, purse: 9, patience, nearest_bay: 0 }
+    passenger = Passenger { id: -1 - at, stop, row: :front, purse: 9, patience, tie_seed: 0 }
     Waiting { passenger, since_round: 1 }
   })
 
@@ -23,20 +23,20 @@ fn Game.play(edit self, moves: [(Size, Move)]) -> List<Event> {
   events
 }
 
-test "a third of each round's newcomers are a party for one stop, and any bay may be nearest" (
+test "a third of each round's newcomers are a party for one stop, and each draws her own ties" (
   players: PlayerCount,
   seed: Int,
 ) {
-  var game = Game.new(players, 15, seed), nearest_bays = Set<Size>()
+  var game = Game.new(players, 15, seed), tie_seeds = Set<u64>()
   while not game.is_over() {
     _ = game.play_round()
     newcomers = game.crowd.filter(one => one.since_round == game.round).map(one => one.passenger)
     expect newcomers.size == 3 * players
     expect Stop.all.any(stop => newcomers.count(one => one.stop == stop) >= players)
-    nearest_bays.extend(newcomers.map(one => one.nearest_bay))
+    tie_seeds.extend(newcomers.map(one => one.tie_seed))
   }
 
-  expect nearest_bays.size == players
+  expect tie_seeds.size == 15 * 3 * players
 }
 
 test "a full bus leaves at once, and is paid only when its riders get there" {

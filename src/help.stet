@@ -33,6 +33,7 @@ pub fn rules() -> Text {
               A reach of 1 is heard at the front, 2 in the middle and 3 at the back.
     BOARDING  Of the buses that she hears, can pay for and that go by her stop, a
               passenger takes the best by: reach - {fare_weight} x fare - empty seats.
+              If several tie for best, each has an even chance, whatever its bay.
     PATIENCE  She climbs off if you haven't left {min_patience} to {max_patience} rounds later, or if you
               call a route that misses her stop.
     THE ROAD  A bus makes one stop each round, so a far destination offers more

@@ -52,6 +52,7 @@ test "help gives the numbers that the game plays by" {
       "You start with 20,",
       "you get 2 back",
       "reach - 2 x fare - empty seats",
+      "If several tie for best, each has an even chance",
       "haven't left 2 to 4 rounds later",
       "disconnected if you type nothing for",
       "hire NAME [STYLE]",

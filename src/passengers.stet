@@ -11,9 +11,9 @@ pub data Passenger {
   id: Int,
   stop: Stop,
   row: Row,
-  purse: Int,         // the highest fare that she'll pay
-  patience: Int,      // how many rounds she'll sit in a bus that doesn't leave
-  nearest_bay: Size,  // where she starts looking, which settles ties
+  purse: Int,     // the highest fare that she'll pay
+  patience: Int,  // how many rounds she'll sit in a bus that doesn't leave
+  tie_seed: u64,  // for her draws between buses that she likes equally
 }
 
 // What passengers who go this far can pay, from the poorest to the richest.
@@ -26,9 +26,7 @@ pub fn random_stop(edit rng: random.Rng) -> Stop {
   stops_by_popularity[rng.below(stops_by_popularity.size)]
 }
 
-pub fn random_passenger(edit rng: random.Rng, id: Int, stop: Stop, bay_count: Size) -> Passenger {
-  require bay_count > 0
-
+pub fn random_passenger(edit rng: random.Rng, id: Int, stop: Stop) -> Passenger {
   (poorest, richest) = purse_range(stop)
   Passenger {
     id,
@@ -36,7 +34,7 @@ pub fn random_passenger(edit rng: random.Rng, id: Int, stop: Stop, bay_count: Si
     row: Row.all[rng.below(Row.all.size)],
     purse: rng.between(poorest, richest),
     patience: rng.between(min_patience, max_patience),
-    nearest_bay: rng.below(bay_count),
+    tie_seed: rng.next(),
   }
 }
 
@@ -60,9 +58,27 @@ fn Passenger.appeal(self, calls: [Call?], bay: Size, empty_seats: Size) -> Int? 
   reach(calls, bay) - fare_weight * call.fare - empty_seats
 }
 
-// Returns the bay of the bus that she likes best. She never picks `shunned`, the bus that she last
+// The bays of the buses that she likes best. She passes over `shunned`, the bus that she last
 // climbed off.
-pub fn Passenger.choose_bay(self, calls: [Call?], empty_seats: [Size], shunned: Size?) -> Size? {
+fn Passenger.best_bays(self, calls: [Call?], empty_seats: [Size], shunned: Size?) -> List<Size> {
+  require calls.size == empty_seats.size
+
+  appeals = List.filled_by(calls.size, bay => {
+    if shunned == bay { none } else { @appeal(calls, bay, empty_seats[bay]) }
+  })
+
+  best = appeals.filter_map(appeal => appeal).max() else return []
+  List.filled_by(calls.size, bay => Size(bay)).filter(bay => appeals[bay] == best)
+}
+
+// Draws one of her best bays, each with an even chance.
+pub fn Passenger.choose_bay(
+  self,
+  calls: [Call?],
+  empty_seats: [Size],
+  shunned: Size?,
+  round: Int,
+) -> Size? {
   require calls.size == empty_seats.size
   claim if result is some(bay) {
     is_suited(self, calls, bay) and empty_seats[bay] > 0 and shunned != bay
@@ -75,13 +91,8 @@ pub fn Passenger.choose_bay(self, calls: [Call?], empty_seats: [Size], shunned: 
     }
   }
 
-  bay_count = calls.size
-  List
-    .filled_by(bay_count, bay => Size(bay))
-    .filter(bay => shunned != bay and @appeal(calls, bay, empty_seats[bay]) is not none)
-    .min_by(bay => {
-      appeal =
-        @appeal(calls, bay, empty_seats[bay]) else panic("she only compares buses that suit her")
-      (-appeal, (bay - @nearest_bay).floor_mod(bay_count))
-    })
+  // She chooses at most once in a round, so each draw is a fresh one. Drawing from the game's own
+  // generator would let the moves change who comes to the park later.
+  var rng = random.stream(@tie_seed, round)
+  rng.choice(@best_bays(calls, empty_seats, shunned))
 }

@@ -1,5 +1,6 @@
 // The game again, written from README.md and NOTES.md as plainly as possible. It shares the real
 // game's records, but none of its functions or constants, so don't merge the two.
+import random
 import ./boarding { Waiting }
 import ./bus { Arrival, Rider }
 import ./calls { Call }
@@ -63,7 +64,7 @@ fn PlainGame.climb_off(edit self, bay: Size, is_leaving: fn(Rider) -> Bool) -> S
   leaving.size
 }
 
-// She walks along the bays from her nearest, and changes her mind only for a better bus.
+// She keeps a list of the best buses so far, and then draws one of them for this round.
 fn PlainGame.best_bay(self, passenger: Passenger, shunned: Size?) -> Size? {
   rows_back = match passenger.row {
     :front => 1
@@ -71,21 +72,24 @@ fn PlainGame.best_bay(self, passenger: Passenger, shunned: Size?) -> Size? {
     :back => 3
   }
 
-  var best: Size? = none, best_score = Int.min_value()
-  for step in 0..@buses.size {
-    bay = (passenger.nearest_bay + step) % @buses.size
+  var best = List<Size>(), best_score = Int.min_value()
+  for bay in 0..@buses.size {
     call = @call(bay) else continue
     empty_seats = 8 - @buses[bay].riders.size
     if shunned == bay or empty_seats == 0 or @reach(bay) < rows_back { continue }
     if call.fare > passenger.purse or not road_to(call.destination).has(passenger.stop) { continue }
     score = @reach(bay) - 2 * call.fare - empty_seats
     if score > best_score {
-      best = bay
+      best.clear()
       best_score = score
     }
+
+    if score == best_score { best.push(bay) }
   }
 
-  best
+  if best.is_empty() { return none }
+  var rng = random.stream(passenger.tie_seed, @round)
+  best[rng.below(best.size)]
 }
 
 fn PlainGame.board(edit self, edit events: List<Event>) {

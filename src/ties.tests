@@ -92,7 +92,7 @@ test "any buses that tie have even chances, and have them afresh in a later roun
   ways = tied_bays(first).size * tied_bays(later).size
   var rng = random.new(1), counts = Map<(Int, Int), Int>()
   for id in 0..400 * ways {
-    passenger = Passenger { ..random_passenger(edit rng, id, :nakawa, players), purse: 9 }
+    passenger = Passenger { ..random_passenger(edit rng, id, :nakawa), purse: 9 }
     counts.increment((bay_taken(passenger, first, 1), bay_taken(passenger, later, 2)))
   }
 
