@@ -1209,6 +1209,7 @@ test "a leaver who hasn't moved rests, and her stand-in starts in the next round
 const ann_is_gone = "ann has gone home. A stand-in takes the bus.\n"
 const ann_is_back = "ann takes the bus back.\n"
 const under_way = "Sorry: a game is under way in that park. Try another, with join NAME PARK.\n"
+const too_often = "Sorry: that bus has been taken back three times this round. Wait for the next.\n"
 
 // Joins on a new connection that has the player's name, and returns what follows the greeting.
 fn come_back(name: Str) -> Text {
@@ -1416,5 +1417,50 @@ test "after the result, a leaver joins as a newcomer" {
   with_options(["--pause", "0s", "--rounds", "1"], () => {
     _ = join_and_start() + send("ann", "quit\n") + bob_and_cy_rest(1)
     expect come_back("ann") == "ann pulls in. Here: bob, cy, ann. Anyone may type start.\n"
+  })
+}
+
+fn quit_and_come_back(name: Str) {
+  _ = send(name, "quit\n")
+  expect come_back(name).starts_with("{name} takes the bus back.\n")
+}
+
+test "a bus is taken back three times in a round, and each bus has its own count" {
+  with_options(["--pause", "0s"], () => {
+    _ = join_and_start()
+    for _ in 0..3 { quit_and_come_back("ann") }
+    _ = send("ann", "quit\n") + receive("bob")
+    expect come_back("ann") == too_often and receive("bob") == ""
+
+    quit_and_come_back("bob")
+    _ = bob_and_cy_rest(1)
+    expect send("ann", "join ann\n").starts_with(ann_is_back)
+  })
+}
+
+test "returns in a pause count with the round before it" {
+  with_options(["--pause", "2s"], () => {
+    _ = join_and_start() + receive("visitor") + receive("ann again")
+    for _ in 0..2 { quit_and_come_back("ann") }
+    _ = send("ann", "rest round 1\n") + bob_and_cy_rest(1)
+    quit_and_come_back("ann")
+    expect send("visitor", "join ann\n") == under_way
+    _ = send("ann", "quit\n")
+    expect send("ann again", "join ann\n") == too_often
+
+    wait(2s)
+    expect receive("bob").contains("=== Round 2")
+    expect send("ann again", "join ann\n").starts_with(ann_is_back)
+  })
+}
+
+test "a flood of returns tells a player of three, however many try at once" {
+  with_options(["--pause", "0s"], () => {
+    _ = join_and_start() + send("ann", "quit\n") + receive("bob")
+    _ = simulate(only: [], () => tasks.map_index(4, i => {
+      for _ in 0..3 { _ = send("client-{i}", "join ann\nquit\n") }
+    }))
+
+    expect receive("bob") == (ann_is_back + ann_is_gone).repeat(3)
   })
 }
