@@ -1,3 +1,4 @@
+import random
 import tasks
 import ./calls { Call }
 
@@ -158,4 +159,52 @@ test "a move's round is looked at after the clock, and before its bus, and costs
   expect park.play("ann", :rest, 3)[0].text == "ann is ready. Waiting for cy.\n"
   _ = tasks.sleep(45s)
   expect park.play("cy", :rest, round) fails :between_rounds
+}
+
+// Ann stays all through, and the count goes by what she's told.
+test "whatever goes on, a left bus can be taken back just until its third return since a board" (
+  players: PlayerCount,
+  has_pause: Bool,
+  seed: Int,
+) {
+  set_time_limit(120s)
+  names = List.filled_by(players, bay => Name(if bay == 0 { "ann" } else { "rival{bay}" }))
+  var park = park_of(names), rng = random.new(seed), returns = Map<Text, Int>()
+  park.start(
+    Schedule { ..schedule, rounds: 4, pause: if has_pause { 45s } else { 0s } },
+    seed,
+    Clock.monotonic(),
+  )
+  var news = park.after(0s), round = 0
+  while not news.contains("The park closes") {
+    round += news.count("=== Round")
+    if news.contains("=== Round") { returns.clear() }
+
+    var mail = List<Letter>()
+    name = names[rng.between(1, players - 1)]
+    if rng.chance(0.1) {
+      _ = park.play(name, :rest, Round(round)) catch _ { [] }
+    }
+
+    if rng.chance(0.7) { park.leave(name, edit mail) }
+    if rng.chance(0.7) {
+      expected = if park.people().has(name) {
+        "a game is under way in that park. Try another, with join NAME PARK"
+      } else if returns.get(name) == 3 {
+        "that bus has been taken back three times this round. Wait for the next"
+      } else {
+        "accepted"
+      }
+
+      mail.clear()
+      var answer = "accepted"
+      park.join(name, Clock.monotonic(), edit mail) catch e { answer = e.explanation() }
+      expect answer == expected and mail.is_empty() == (answer != "accepted")
+      if mail.has(Letter { to: "ann", text: "{name} takes the bus back.\n" }) {
+        returns.increment(name)
+      }
+    }
+
+    news = park.after(2s)
+  }
 }
