@@ -5,12 +5,6 @@
   in the order of those buses' bays. That sways no passenger's choice between buses, but it settles
   who chooses first. Changing it would change games that have no tie, which a seed has to keep. Over
   40,000 games of conductors who all call alike, bays' averages differed by half a coin at most.
-- Should "Last call" tell of a call in the round that's still open? Here it doesn't, whether the call
-  is the person's or the stand-in's. The name is enough to take a bus back, so a rival could read the
-  call that way before making their own, against rule 4. It tells of the last call in a played round.
-- Should coming back be limited in pace? Everyone is told of each leaving and return, so a script that
-  does both many thousands of times can put a slow reader 64 KB behind in the middle of a game. That
-  drops them, and anyone may then take their bus. Here there's no limit ("any number of times").
 
 ## Rules that must always hold
 1. A passenger boards only a bus whose call she heard and whose route includes her stop.
@@ -34,6 +28,7 @@
 14. Nobody takes a bus from a person who's still there.
 15. A dead line frees its bus in the lost time, and a player who's only quiet keeps theirs.
 16. A conductor's bay gives no advantage with any passenger.
+17. No bus is taken back more than three times in a round, counting the pause after it.
 
 ## Other rules that a player would notice
 - Three passengers for each bus arrive in each round, and a third of them are a party for one stop.

@@ -124,8 +124,10 @@ in the park, you may move, and the round waits for you, though it gets no more t
   refused too, including one under a hired conductor's name.
 - **Someone has to have stayed.** A park is forgotten when its last person leaves, so if you were
   playing alone, there's no game to come back to.
-- **You may come back any number of times,** until the result is announced, and at any pace. As with
-  hiring, a flood of returns can get a slow reader dropped, and here that's in the middle of a game.
+- **A bus may be taken back three times in a round,** counting the pause after it, until the result
+  is announced. A further join is told to wait for the next round. Its connection stays open, and
+  nobody else is told. Each bus has its own count, which starts afresh as each round opens, and
+  refused joins don't count. Anyone who uses your name while you're away uses up your returns.
 
 ## What's proved
 The proofs are about the rules of a park and its game, with the map as it's written in

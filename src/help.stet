@@ -51,6 +51,7 @@ pub fn rules() -> Text {
     RETURNING To come back, join with the same name and park before the result.
               You take the bus back as it stands, with any move that it has made
               in this round. The name is enough, once the server has seen you go.
+              A bus can be taken back three times in a round, with its pause.
               A park is forgotten, with its game, when its last person leaves.
     SILENCE   Outside a game, you're disconnected if you type nothing for the
               server's idle time, which is 10 minutes by default. Any line will

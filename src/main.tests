@@ -63,6 +63,7 @@ test "help gives the numbers that the game plays by" {
       "loud    its route's stops + 2 for a fare, at loudness 7",
       "If you leave a game, your move stands, and a steady conductor",
       "To come back, join with the same name and park before the result.",
+      "taken back three times in a round",
     ] {
       expect help.contains(rule)
     }
@@ -1402,7 +1403,8 @@ test "a player who keeps leaving and coming back gets no second move, and no mor
     _ = join_and_start()
     since = checkpoint()
     _ = send("ann", "call mukono 4 2 round 1\nquit\n")
-    while time_since(since) < 4s {
+    for time in [0s, 2s, 4s] {
+      wait_until(since, time)
       expect send("ann", "join ann\ncall nateete 3 9 round 1\n")
         .ends_with("Sorry: you've made your move for this round.\n")
       close("ann")

@@ -23,10 +23,14 @@ pub data Schedule { rounds: Int, round_time: Duration, pause: Duration }
 // A shorter pause can't be relied on to do that, so each move has to say which round it's for.
 fn Schedule.needs_named_rounds(self) -> Bool { @pause < 1s }
 
+// Everyone is told of each return, so without a limit a flood of them could drop a slow reader.
+const max_returns = 3
+
 // In a game, `names` has each bay's conductor, including any who have left since it began.
 type Sitting {
   game: Game,
   names: List<Text>,
+  returns: List<Int>,  // how often each bay's bus has been taken back since a round last opened
   schedule: Schedule,
   phase: Phase,
   phase_ends: MonotonicTime,
@@ -35,6 +39,8 @@ type Sitting {
   claim every a, name in @names {
     every b in 0..a { @names[b] != name }
   }
+
+  claim @returns.size == @names.size and every count in @returns { 0 <= count <= 3 }
 
   // Nobody has moved in a round that has yet to open.
   claim if @phase is :pausing {
@@ -71,6 +77,7 @@ pub type Refusal =
   | name_taken
   | park_full
   | game_under_way
+  | too_many_returns
   | already_started
   | not_hired
   | too_few_players
@@ -85,6 +92,7 @@ pub fn Refusal.explanation(self) -> Text {
     :name_taken => "someone in that park has that name"
     :park_full => "that park is full. Try another, with join NAME PARK"
     :game_under_way => "a game is under way in that park. Try another, with join NAME PARK"
+    :too_many_returns => "that bus has been taken back three times this round. Wait for the next"
     :already_started => "the game has already started"
     :not_hired => "no computer conductor here has that name"
     :too_few_players => "a game needs at least {min_players} conductors"
@@ -101,8 +109,10 @@ pub fn Refusal.explanation(self) -> Text {
 pub fn Park.new() -> Park { Park {} }
 
 // Only these members are told anything, or waited for.
-pub fn Park.people(self) -> List<Name> {
-  @members.filter(member => member.style is none).map(member => member.name)
+pub fn Park.people(self) -> List<Name> { people_among(@members) }
+
+fn people_among(members: [Member]) -> List<Name> {
+  members.filter(member => member.style is none).map(member => member.name)
 }
 
 fn announce(people: [Name], text: Str, edit mail: List<Letter>) {
@@ -120,11 +130,27 @@ fn Park.has_member(self, name: Name) -> Bool { @members.any(member => member.nam
 // During a game, the only way in is to take back a bus that was left.
 pub fn Park.join(edit self, name: Name, now: MonotonicTime, edit mail: List<Letter>) fails Refusal {
   // Every move that was made stands, and the round gets no more time.
-  claim identical(self, Park { ..old self, members: @members })
+  claim @last_game_ended == old @last_game_ended
+  claim if old @sitting is some(before) {
+    @sitting is some(after) and identical(after, Sitting { ..before, returns: after.returns })
+  } else {
+    @sitting is none
+  }
 
-  // A bus can be taken just if its conductor has gone, and nobody else's place changes.
-  claim if @sitting is some(sitting) {
-    succeeds == (sitting.names.has(name) and (old @members).all(member => member.name != name))
+  // A return counts against that bus, and no other.
+  claim if succeeds and old @sitting is some(before) and @sitting is some(after) {
+    every bay, conductor in before.names {
+      after.returns[bay] == before.returns[bay] + if conductor == name { 1 } else { 0 }
+    }
+  }
+
+  // A bus can be taken just if its conductor has gone and it has a return left, and nobody else's
+  // place changes.
+  claim if old @sitting is some(before) {
+    succeeds
+      == (before.names.find(name) is some(bay)
+        and before.returns[bay] < 3
+        and (old @members).all(member => member.name != name))
   }
 
   claim if succeeds and @sitting is not none {
@@ -159,9 +185,11 @@ fn Park.come_back(edit self, name: Name, now: MonotonicTime, edit mail: List<Let
     @members.filter(member => member.name != name) == old @members
   }
 
-  sitting = @sitting else panic("only a game has buses")
-  bay = sitting.names.find(name) else fail Refusal.game_under_way
   if @has_member(name) { fail Refusal.game_under_way }
+  edit sitting = @sitting else panic("only a game has buses")
+  bay = sitting.names.find(name) else fail Refusal.game_under_way
+  if sitting.returns[bay] >= max_returns { fail Refusal.too_many_returns }
+  sitting.returns[bay] += 1
 
   place = place_among(@members, sitting.names, bay)
 
@@ -173,7 +201,7 @@ fn Park.come_back(edit self, name: Name, now: MonotonicTime, edit mail: List<Let
   // Each member has a bus of their own, so the park can't be overfull.
   proof pigeonhole(@members, member => member.name[..], sitting.names.map(other => other[..]))
 
-  mail.append(sitting.news_of_return(@people(), name, now))
+  mail.append(sitting.news_of_return(people_among(@members), name, now))
 }
 
 // Where this bay's conductor belongs among the members. `names` has each bay's conductor.
@@ -239,6 +267,7 @@ pub fn Park.start(edit self, schedule: Schedule, seed: Int, now: MonotonicTime) 
   @sitting = Sitting {
     game: Game.new(players, schedule.rounds, seed),
     names: @members.map(member => Text(member.name)),
+    returns: List.filled(players, 0),
     schedule,
     phase: :pausing,
     phase_ends: now,
@@ -500,6 +529,7 @@ fn Sitting.begin_round(edit self, members: [Member], now: MonotonicTime) {
 
   @phase = :calling
   @phase_ends = now + @schedule.round_time
+  @returns = List.filled(@names.size, 0)
   for bay, conductor in @names {
     style = style_of(members, conductor) else continue
     if not @game.is_awaited(bay) { continue }

@@ -8,6 +8,7 @@ pub spec fn differ_only_in_secrets(one: Park, other: Park) -> Bool {
   b = other.sitting else return false
   one.members == other.members
     and a.names == b.names
+    and a.returns == b.returns
     and a.schedule == b.schedule
     and a.phase == b.phase
     and a.phase_ends == b.phase_ends
