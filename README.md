@@ -140,8 +140,9 @@ each park's clock on time, and sends the right words to the right people.
   stop, and she's down for the fare that was called, which she can afford. That her fare stays the
   same while she waits, whatever is called later, is only tested.
 - When the crowd has chosen, nobody is left standing while a bus that suits her has room, apart from
-  the one that she avoids. Which bus she likes best, and that each round lets the crowd choose, are
-  only tested.
+  the one that she avoids. That each round lets the crowd choose is only tested.
+- A passenger draws her bus from a list that has each of those she likes best exactly once, whatever
+  its bay, and no other. How much she likes a bus, and that the draw is even, are only tested.
 - No bus holds more riders than seats. A bus in the park leaves in a round exactly when it's full.
 - The crowd is always in order of how long each has stood, and nobody stands for a fifth round.
   Riders who climb off go to the back, and count their rounds afresh. Who climbs off, and that nobody
@@ -199,11 +200,14 @@ each park's clock on time, and sends the right words to the right people.
   conductor makes room, and that a park with no people is forgotten, are only tested.
 
 **Coming back**
-- During a game, a join is accepted exactly when a bus has that name and its conductor, person or
-  hired, is no longer in the park. That the server takes a person out when their connection ends and
-  no sooner, and never takes out a hired conductor during a game, is only tested.
-- Coming back puts you in your old place in the list, and changes nothing else in the park. Like
-  leaving, it touches no move, voice or deadline, so it can't give a bus a second move in a round.
+- During a game, a join is accepted exactly when a bus has that name, its conductor, person or hired,
+  is no longer in the park, and its count of returns is under three. That the server takes a person
+  out when their connection ends and no sooner, and never takes out a hired conductor during a game,
+  is only tested.
+- Each return adds one to that bus's count, and to no other. Refused joins, moves and leaving change
+  no count. As time passes, the counts go back to 0 exactly when another round opens.
+- Coming back puts you in your old place in the list, and changes nothing in the park but that count.
+  Like leaving, it touches no move, voice or deadline, so it can't give a bus a second move in a round.
 - Once a round is played, each call in it is remembered as its bus's last call, with the round's
   number. A bus that didn't call keeps the one that it had. That a game starts with none is only tested.
 
@@ -212,6 +216,8 @@ each park's clock on time, and sends the right words to the right people.
   (src/plain_game.tests), and have to agree on every move, event, rider and coin. That covers the map,
   the 8 seats, preferences and patience, and that no passenger is lost or doubled. Other tests
   cover who comes to the park.
+- **Ties.** For random sets of buses that tie, each has to get its share of passengers, and again in a
+  later round. Equal conductors have to do about equally well over 2,000 games (src/ties.tests).
 - **Computer conductors' calls.** In random games that people leave and come back to at random, each
   one's move is worked out again from nothing but the printed board (src/computer_games.tests). Each
   reminder of a last call is checked against what was announced.

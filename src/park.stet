@@ -323,6 +323,7 @@ pub fn Park.submit(
       and @sitting is some(after)
       and after.names == before.names
       and after.phase_ends == before.phase_ends
+      and after.returns == before.returns
       and after.game.differs_only_in_moves(before.game)
       and every bay, conductor in after.names {
         after.game.noted_move(bay)
@@ -447,6 +448,22 @@ spec fn is_person(members: [Member], name: Str) -> Bool {
   members.any(member => member.name == name and member.style is none)
 }
 
+// The round that's open, or whose pause this is.
+spec fn Sitting.last_opened(self) -> Int {
+  if @phase is :calling { @game.round } else { @game.round - 1 }
+}
+
+// Whether the counts of returns are all 0 if another round has opened, and as they were if not.
+spec fn Park.counts_returns_by_round(self, earlier: Park) -> Bool {
+  after = @sitting else return true
+  before = earlier.sitting else return false
+  if after.last_opened() > before.last_opened() {
+    every count in after.returns { count == 0 }
+  } else {
+    after.last_opened() == before.last_opened() and after.returns == before.returns
+  }
+}
+
 // Plays a round whose moves are in or whose time is up, and opens the next after the pause. Call it
 // after every change, and as time passes.
 pub fn Park.advance(edit self, now: MonotonicTime, edit mail: List<Letter>) {
@@ -461,6 +478,8 @@ pub fn Park.advance(edit self, now: MonotonicTime, edit mail: List<Letter>) {
   // Nothing moves for a person who's still there, or spends their voice, however many rounds pass.
   claim @leaves_people_alone(old self)
 
+  claim @counts_returns_by_round(old self)
+
   // A game never goes back, and a round keeps its moves until it's played.
   claim @follows(old self)
   claim @last_game_ended
@@ -469,6 +488,7 @@ pub fn Park.advance(edit self, now: MonotonicTime, edit mail: List<Letter>) {
   while @is_due(now) {
     invariant @follows(old self)
     invariant @leaves_people_alone(old self)
+    invariant @counts_returns_by_round(old self)
     invariant identical(self, old self)
       or if old @sitting is some(before) and before.phase is :calling and @sitting is some(after) {
         after.game.round > before.game.round
@@ -515,6 +535,7 @@ fn Sitting.begin_round(edit self, members: [Member], now: MonotonicTime) {
   proved require @phase is :pausing
   claim never panics
   claim @phase is :calling and @names == old @names and @game.differs_only_in_moves(old @game)
+  claim every count in @returns { count == 0 }
 
   // Each computer in the park gets the move that it would choose if nobody had moved. No other bus
   // gets one.

@@ -63,12 +63,32 @@ fn Passenger.appeal(self, calls: [Call?], bay: Size, empty_seats: Size) -> Int? 
 fn Passenger.best_bays(self, calls: [Call?], empty_seats: [Size], shunned: Size?) -> List<Size> {
   require calls.size == empty_seats.size
 
+  // A bus is listed, once, just if she'd take it and likes none better. Its bay plays no part.
+  claim every bay in 0..calls.size {
+    result.has(bay)
+      == (shunned != bay
+        and @appeal(calls, bay, empty_seats[bay]) is some(own)
+        and every rival in 0..calls.size {
+          if shunned != rival and @appeal(calls, rival, empty_seats[rival]) is some(theirs) {
+            theirs <= own
+          }
+        })
+  }
+
+  claim every at, bay in result {
+    bay < calls.size and every earlier in 0..at { result[earlier] < bay }
+  }
+
   appeals = List.filled_by(calls.size, bay => {
     if shunned == bay { none } else { @appeal(calls, bay, empty_seats[bay]) }
   })
 
   best = appeals.filter_map(appeal => appeal).max() else return []
-  List.filled_by(calls.size, bay => Size(bay)).filter(bay => appeals[bay] == best)
+  bays = List.filled_by(calls.size, bay => Size(bay)).filter(bay => appeals[bay] == best)
+
+  // The best appeal is some bus's, so the list isn't empty.
+  prove appeals.find(best) is some(bay) and bays.has(Size(bay))
+  bays
 }
 
 // Draws one of her best bays, each with an even chance.
@@ -83,6 +103,8 @@ pub fn Passenger.choose_bay(
   claim if result is some(bay) {
     is_suited(self, calls, bay) and empty_seats[bay] > 0 and shunned != bay
   }
+
+  claim if result is some(bay) { @best_bays(calls, empty_seats, shunned).has(bay) }
 
   // She isn't left standing while a bus that suits her has room.
   claim if result is none {
