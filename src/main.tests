@@ -62,6 +62,7 @@ test "help gives the numbers that the game plays by" {
       "steady  its route's stops + 2 for a fare, at loudness 5",
       "loud    its route's stops + 2 for a fare, at loudness 7",
       "If you leave a game, your move stands, and a steady conductor",
+      "\"NAME is ready.\" Wait for that line before you leave",
       "To come back, join with the same name and park before the result.",
       "taken back three times in a round",
     ] {

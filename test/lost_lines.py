@@ -1,6 +1,6 @@
 #!/usr/bin/env python3
-# Tests --lost-time against the built server, since it turns on what real TCP acknowledges. It's in
-# Python because a line is killed with a socket filter, which Stet can't attach.
+# Tests dead and broken lines against the built server, since they turn on what real TCP does. It's
+# in Python because a line is killed with a socket filter, which Stet can't attach.
 import contextlib
 import ctypes
 import itertools
@@ -140,6 +140,25 @@ def a_slow_reader_stays_and_loses_nothing(park, help_count):
     assert ann.read_until("Here: ") == help * help_count + "Here: ", "she missed something"
 
 
+def a_last_call_is_played_just_if_announced(park, waits):
+    for game in range(200):
+        ann, bob, cy = gather(f"{park}g{game}")
+        bob.send("start")
+        for rival in [bob, cy]:
+            rival.read_until("or rest round 1.\n")
+        bob.send("rest round 1")
+        ann.send("call mukono 4 5 round 1")
+        if waits:
+            ann.read_until("ann is ready.")
+        ann.send("quit")
+        ann.socket.close()  # If the board is still unread, this resets the connection.
+
+        story = cy.ask("rest round 1", "=== Round 2")
+        is_played = "ann calls mukono for 4 at loudness 5" in story
+        assert is_played == ("ann is ready." in story), story
+        assert is_played or not waits, story
+
+
 CASES = [
     (a_dead_line_frees_its_bus,),
     (a_quiet_player_keeps_her_bus,),
@@ -148,6 +167,8 @@ CASES = [
     ),
     (a_slow_reader_stays_and_loses_nothing, 30),
     (a_slow_reader_stays_and_loses_nothing, 2000),  # The server's writes have to wait.
+    (a_last_call_is_played_just_if_announced, False),
+    (a_last_call_is_played_just_if_announced, True),
 ]
 
 
