@@ -1467,3 +1467,41 @@ test "a flood of returns tells a player of three, however many try at once" {
     expect receive("bob") == (ann_is_back + ann_is_gone).repeat(3)
   })
 }
+
+type Exit = quits | hangs_up | sends_long_line | is_lost
+type Millis = Int where 0 <= it <= 3
+
+test "however a player leaves, her move is played just if the park announced it" (
+  exit: Exit,
+  is_held_up: Bool,
+  gap: Millis,
+  comes_back: Bool,
+) {
+  set_time_limit(120s)
+  with_options(["--pause", "0s", "--lost-time", "2s"], () => {
+    _ = join_and_start()
+
+    // The server never gets to a line that's behind more replies than her connection holds.
+    before = "help\n".repeat(if is_held_up { 60 } else if exit is :is_lost { 15 } else { 0 })
+    after = match exit {
+      :quits => "quit\n"
+      :sends_long_line => "x".repeat(300) + "\n"
+      :hangs_up | :is_lost => ""
+    }
+
+    _ = write_bytes("bob", "rest round 1\n", 0s)
+    wait(1ms * gap)
+    _ = write_bytes("ann", "{before}call mukono 4 5 round 1\n{after}", 0s)
+    if exit is not :is_lost { close("ann") }
+    wait(5s)
+    if comes_back {
+      expect send("ann again", "join ann\nquit\n").contains(ann_is_back)
+    }
+
+    story = send("cy", "rest round 1\n")
+    expect story.contains(ann_is_gone)
+    is_played = outcome_in(story).contains("ann calls mukono for 4 at loudness 5")
+    expect is_played == story.contains("ann is ready.")
+    if exit is :is_lost { expect is_played == not is_held_up }
+  })
+}
