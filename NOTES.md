@@ -29,6 +29,8 @@
 15. A dead line frees its bus in the lost time, and a player who's only quiet keeps theirs.
 16. A conductor's bay gives no advantage with any passenger.
 17. No bus is taken back more than three times in a round, counting the pause after it.
+18. A move that the park has announced is played however its player leaves, unless the park is
+    forgotten. One that was never announced is never played.
 
 ## Other rules that a player would notice
 - Three passengers for each bus arrive in each round, and a third of them are a party for one stop.

@@ -66,6 +66,9 @@ playing alone and starting each game at once. Others are told to try another.
 
 - **Rounds.** A round is played when every conductor in the park has moved, or when its time is up.
   A move can't be taken back, and making none is a rest.
+- **When a move is made.** A broken connection can lose a line, so your move is made when the park
+  announces "NAME is ready." Wait for that line before you leave. Such a move is always played,
+  however you then leave, unless your park is forgotten. One that was never announced is never played.
 - **Naming the round.** A move that ends with `round N` is refused if another round is open, and
   isn't kept for later. With a `--pause` under 1s, every move has to name its round, and the prompt
   shows how. Otherwise you may leave it out, but such a move counts for the round that's open when it
@@ -105,7 +108,7 @@ most passengers waiting, and a tie goes to the first on the board.
 - **People come first.** If you join a full park between games, the conductor who was hired last goes
   home. A park is forgotten when its last person leaves or is dropped, even during a game.
 - **Stand-ins.** If you leave during a game, for any reason, your move in the open round stands, or
-  you rest if you made none. From the next round to open, a steady conductor works your bus under
+  you rest if none was announced. From the next round to open, a steady conductor works your bus under
   your name, with its voice, riders and coins. It goes when you come back, or the game ends.
 
 ## Coming back
@@ -166,7 +169,9 @@ each park's clock on time, and sends the right words to the right people.
   the next round.
 - If two players' moves both arrive in time, and each would be accepted alone, both are accepted in
   either order, and leave the park the same (src/park_order.stet). A round's outcome depends on nothing
-  but the state of the game. A move that's sent just as its connection breaks may never be read.
+  but the state of the game.
+- The park announces a move exactly when it accepts it. That an announced move is then played, however
+  its player's connection ends, is only tested.
 - A park ends a round exactly when it finds that the time is up, or that no person who's still there
   can move. Moving, leaving and coming back don't change the deadline. Setting that deadline is only
   tested, and so is that a game has all its rounds, and then its last trips.

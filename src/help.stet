@@ -46,6 +46,8 @@ pub fn rules() -> Text {
                 {describe_style(:loud)}
               It stays from game to game, as long as any person does. The last
               one hired goes home if a person needs its place.
+    LEAVING   A broken connection can lose a line. Your move is made when the park
+              says "NAME is ready." Wait for that line before you leave.
     STAND-INS If you leave a game, your move stands, and a steady conductor
               works your bus from the next round, for as long as you're away.
     RETURNING To come back, join with the same name and park before the result.
