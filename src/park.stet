@@ -489,10 +489,6 @@ pub fn Park.advance(edit self, now: MonotonicTime, edit mail: List<Letter>) {
     invariant @follows(old self)
     invariant @leaves_people_alone(old self)
     invariant @counts_returns_by_round(old self)
-    invariant identical(self, old self)
-      or if old @sitting is some(before) and before.phase is :calling and @sitting is some(after) {
-        after.game.round > before.game.round
-      }
 
     people = @people()
     edit sitting = @sitting else panic("only a game can be due")

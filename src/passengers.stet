@@ -79,16 +79,19 @@ fn Passenger.best_bays(self, calls: [Call?], empty_seats: [Size], shunned: Size?
     bay < calls.size and every earlier in 0..at { result[earlier] < bay }
   }
 
-  appeals = List.filled_by(calls.size, bay => {
-    if shunned == bay { none } else { @appeal(calls, bay, empty_seats[bay]) }
-  })
+  claim if result.is_empty() {
+    every bay in 0..calls.size {
+      shunned == bay or @appeal(calls, bay, empty_seats[bay]) is none
+    }
+  }
 
-  best = appeals.filter_map(appeal => appeal).max() else return []
-  bays = List.filled_by(calls.size, bay => Size(bay)).filter(bay => appeals[bay] == best)
-
-  // The best appeal is some bus's, so the list isn't empty.
-  prove appeals.find(best) is some(bay) and bays.has(Size(bay))
-  bays
+  appeals = List.filled_by(calls.size, bay => @appeal(calls, bay, empty_seats[bay]))
+  suitable = List
+    .filled_by(calls.size, bay => Size(bay))
+    .filter(bay => shunned != bay and appeals[bay] is not none)
+  best = suitable.max_by(bay => appeals[bay] else panic("she only compares buses that suit her"))
+    else return []
+  suitable.filter(bay => appeals[bay] == appeals[best])
 }
 
 // Draws one of her best bays, each with an even chance.
