@@ -108,7 +108,7 @@ def a_quiet_player_keeps_her_bus(park):
     ann.ask("rest round 1", "ann is ready.\n\n--- What happened in round 1")
 
 
-def whoever_receives_nothing_leaves_on_time(park, fault, is_playing, keeps_typing):
+def whoever_receives_nothing_leaves_on_time(park, fault, is_playing, typing):
     players = gather(park, anns_buffer=4096)
     ann, bob, cy = start_game(players) if is_playing else players
     if fault == "dead":
@@ -122,9 +122,8 @@ def whoever_receives_nothing_leaves_on_time(park, fault, is_playing, keeps_typin
         ann.send("help\n" * 10)  # It's more than her machine holds, and less than the server's.
 
     while not bob.hears_within(0.1, "ann has gone home.") and time.monotonic() - since < 10:
-        if keeps_typing:
-            with contextlib.suppress(ConnectionError):
-                ann.send("look")
+        with contextlib.suppress(ConnectionError):
+            ann.socket.sendall(typing)
     expect_lost_on_time(since)
 
 
@@ -163,7 +162,10 @@ CASES = [
     (a_dead_line_frees_its_bus,),
     (a_quiet_player_keeps_her_bus,),
     *itertools.product(
-        [whoever_receives_nothing_leaves_on_time], ["dead", "unread"], [False, True], [False, True]
+        [whoever_receives_nothing_leaves_on_time],
+        ["dead", "unread"],
+        [False, True],
+        [b"", b"look\n", b"l"],  # nothing, whole lines, or one line that never ends
     ),
     (a_slow_reader_stays_and_loses_nothing, 30),
     (a_slow_reader_stays_and_loses_nothing, 2000),  # The server's writes have to wait.
@@ -179,7 +181,9 @@ def main():
         try:
             assert server.stdout.readline(), "the server didn't start"
             with ThreadPoolExecutor(len(CASES)) as pool:
-                runs = [pool.submit(case, f"p{at}", *rest) for at, (case, *rest) in enumerate(CASES)]
+                runs = [
+                    pool.submit(case, f"p{at}", *rest) for at, (case, *rest) in enumerate(CASES)
+                ]
         finally:
             server.terminate()
 
