@@ -2,8 +2,8 @@
 
 ## Open questions about the spec
 - Should riders who climb off several buses at once rejoin the crowd in a random order? Here they go
-  in the order of those buses' bays. That sways no passenger's choice between buses, but it settles
-  who chooses first. Changing it would change games that have no tie, which a seed has to keep. Over
+  in the order of those buses' bays. No passenger weighs a bay, but this settles who chooses first.
+  Changing it would alter games that have no tie, and the ticket lets only ties fall differently. Over
   40,000 games of conductors who all call alike, bays' averages differed by half a coin at most.
 
 ## Rules that must always hold

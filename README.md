@@ -33,8 +33,8 @@ A game needs three conductors. To play alone, hire two that the server plays:
 | `look`, `map`, `help`, `quit` | Shows the board, the routes or the rules, or leaves |
 
 The server's options are `--rounds 15`, `--round-time 45s`, `--pause 2s` (between rounds),
-`--idle-time 10m`, `--lost-time 1m` and `--seed N`, which gives games with equally many conductors the
-same passengers.
+`--idle-time 10m`, `--lost-time 1m` and `--seed N`, which gives games with equally many conductors
+the same passengers.
 
 While your park has no game, or before you join one, you're disconnected once you've been silent for
 the idle time, which has to be over 0s. That counts from your own last line, even a blank or refused
@@ -54,9 +54,9 @@ The server saves nothing. It has no passwords or encryption, so anyone who can r
 park that isn't playing, and anyone in a park may start its game. There's no cap for one address,
 since a club may share one, so one address can take nearly every connection.
 
-Hiring and firing have no limit in pace. Everyone is told of each, so a flood of them can put a slow
-reader 64 KB behind, which drops them. One person may keep a park to themselves, even `old`, by
-playing alone and starting each game at once. Others are told to try another.
+Between games, joining, leaving, hiring and firing have no limit in pace. Everyone is told of each, so
+a flood of them can put a slow reader 64 KB behind, which drops them. One person may keep a park to
+themselves, even `old`, by playing alone and starting each game at once. Others are told to try another.
 
 ## The rules
     park -+- nakawa -+- ntinda
