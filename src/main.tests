@@ -144,13 +144,23 @@ test "of seven who join at once, six get in" {
   })
 }
 
+// A player's connection is named by what follows `join`, as in "ann", or "ann new" in another park.
 const names: List<Text> = ["ann", "bob", "cy"]
 
-// Starts a game of three in a park, on connections with names such as "old ann".
-fn start_game(park: Str) {
-  for name in names { _ = send("{park} {name}", "join {name} {park}\n") }
-  expect send("{park} cy", "start\n").contains("=== Round 1 of 3 ===")
-  for name in names { _ = receive("{park} {name}") }
+fn players_in(park: Str) -> List<Text> { names.map(name => "{name} {park}") }
+
+fn gather(players: [Text] = names) {
+  for player in players { _ = send(player, "join {player}\n") }
+}
+
+// Gathers the players and starts their game. Returns what the first of them sees, and leaves nobody
+// with anything unread.
+fn start_game(players: [Text] = names) -> Text {
+  gather(players)
+  opening = send(players[0], "start\n")
+  expect opening.contains("=== Round 1 of ")
+  for player in players[1..] { _ = receive(player) }
+  opening
 }
 
 fn outcome_in(text: Str) -> Text {
@@ -162,19 +172,19 @@ fn outcome_in(text: Str) -> Text {
 test "a game is played from the first call to the result" {
   with_server(() => {
     expect send("visitor", "rest\n").contains("Sorry: first type join NAME.")
-    start_game("old")
+    expect start_game().contains("=== Round 1 of 3 ===")
     expect send("visitor", "join di\n").contains("a game is under way")
-    expect send("old ann", "call mukono 3 6\n") == "ann is ready. Waiting for bob, cy.\n"
-    expect send("old ann", "call ntinda 3 6\n") == "Sorry: you've made your move for this round.\n"
-    expect send("old bob", "call entebbe 3 6\n").starts_with("ann is ready.")
-    expect send("old cy", "rest\n").contains("ann calls mukono for 3 at loudness 6, heard by all")
+    expect send("ann", "call mukono 3 6\n") == "ann is ready. Waiting for bob, cy.\n"
+    expect send("ann", "call ntinda 3 6\n") == "Sorry: you've made your move for this round.\n"
+    expect send("bob", "call entebbe 3 6\n").starts_with("ann is ready.")
+    expect send("cy", "rest\n").contains("ann calls mukono for 3 at loudness 6, heard by all")
     wait(3s)
-    expect receive("old ann").contains("  ann               0     14  5/8 for mukono\n")
-    _ = send("old ann", "call mukono 2 4\n")
+    expect receive("ann").contains("  ann               0     14  5/8 for mukono\n")
+    _ = send("ann", "call mukono 2 4\n")
     wait(2m)
 
     // Five riders pay 3 coins, and the three who filled the bus pay 2.
-    story = receive("old cy")
+    story = receive("cy")
     expect story.contains("FULL! ann leaves for mukono.")
     expect story.contains("--- The last trips ---")
     expect story.contains("  1. ann, 21 coins\n  2. bob, 0 coins\n  2. cy, 0 coins\nann wins.\n")
@@ -184,15 +194,14 @@ test "a game is played from the first call to the result" {
 test "calls that arrive at once, in any order, board the same passengers" {
   with_server(() => {
     calls = ["call mukono 3 5\n", "call mukono 3 5\n", "call ntinda 3 5\n"]
-    start_game("old")
-    for bay, name in names { _ = send("old {name}", calls[bay]) }
-    expected = outcome_in(receive("old ann"))
+    _ = start_game()
+    for bay, name in names { _ = send(name, calls[bay]) }
+    expected = outcome_in(receive("ann"))
 
-    start_game("new")
-    replies = simulate(only: [], () => tasks.map_index(3, i => send("new {names[i]}", calls[i])))
-    for bay, reply in replies {
-      expect outcome_in(reply + receive("new {names[bay]}")) == expected
-    }
+    players = players_in("new")
+    _ = start_game(players)
+    replies = simulate(only: [], () => tasks.map_index(3, i => send(players[i], calls[i])))
+    for bay, reply in replies { expect outcome_in(reply + receive(players[bay])) == expected }
   })
 }
 
@@ -202,7 +211,7 @@ test "three equal calls come out the same on a fresh server, in each of the six 
     for second in names.filter(name => name != first) {
       order = [first, second] + names.filter(name => name != first and name != second)
       with_options(["--pause", "0s"], () => {
-        _ = join_and_start() + receive("cy")
+        _ = start_game() + receive("cy")
         var seen = ""
         for name in order {
           reply = send(name, "call mukono 3 9 round 1\n")
@@ -227,7 +236,7 @@ fn wait_until(since: Checkpoint, time: Duration) { wait(time - time_since(since)
 fn outcome_of_calls(callers: [Str], after: Duration) -> Text {
   var outcome = ""
   with_server(() => {
-    for name in names { _ = send(name, "join {name}\n") }
+    gather()
     since = checkpoint()
     _ = send("cy", "start\n")
     _ = tasks.map_index(callers.size, at => {
@@ -275,36 +284,36 @@ fn overheard(secret: Move, interludes: [Interlude]) -> List<Text> {
   var heard = List<Text>()
   with_server(() => {
     _ = send("neighbor", "join ann new\n")
-    start_game("old")
+    _ = start_game()
 
     // `look` shows the seconds that are left, and the time that a send takes varies by
-    // milliseconds. So the steps keep to a timetable, which starts about half a second into the
-    // round.
+    // milliseconds. So the steps keep to a timetable, which starts well inside the round's first
+    // second.
     since = checkpoint()
-    expect send("old ann", line_for(secret)).starts_with("ann is ready.")
+    expect send("ann", line_for(secret)).starts_with("ann is ready.")
     for at, interlude in interludes {
       wait_until(since, 5s * (at + 1))
       match interlude {
-        :bob_moves(move) => heard.push(send("old bob", line_for(move)))
-        :ann_tries_again(move) => _ = send("old ann", line_for(move))
-        :bob_types(probe) => heard.push(send("old bob", "{probe.name}\n"))
-        :cy_types(probe) => heard.push(send("old cy", "{probe.name}\n"))
+        :bob_moves(move) => heard.push(send("bob", line_for(move)))
+        :ann_tries_again(move) => _ = send("ann", line_for(move))
+        :bob_types(probe) => heard.push(send("bob", "{probe.name}\n"))
+        :cy_types(probe) => heard.push(send("cy", "{probe.name}\n"))
         :visitor_knocks => heard.push(send("visitor", "join ann\n"))
         :ann_hangs_up => {
-          _ = receive("old ann")  // This reconnects if she has hung up already.
-          close("old ann")
+          _ = receive("ann")  // This reconnects if she has hung up already.
+          close("ann")
         }
       }
 
-      for rival in ["old bob", "old cy", "neighbor"] { heard.push(receive(rival)) }
+      for rival in ["bob", "cy", "neighbor"] { heard.push(receive(rival)) }
     }
 
     wait_until(since, 43s)
-    for rival in ["old bob", "old cy", "neighbor"] { heard.push(send(rival, "look\n")) }
+    for rival in ["bob", "cy", "neighbor"] { heard.push(send(rival, "look\n")) }
 
     // The secret was there to be found.
     wait(45s)
-    expect receive("old cy").contains(if secret is :rest { "ann is silent" } else { "ann calls" })
+    expect receive("cy").contains(if secret is :rest { "ann is silent" } else { "ann calls" })
   })
 
   heard
@@ -328,11 +337,11 @@ test "whichever call is made, a rival's connection gets the same one line" {
   with_server(() => {
     for fare in 1..=9 {
       for loudness in 1..=9 {
-        park = "f{fare}l{loudness}"
-        start_game(park)
-        _ = send("{park} ann", "call {destination.name} {fare} {loudness}\n")
-        expect receive("{park} bob") == "ann is ready. Waiting for bob, cy.\n"
-        for name in names { close("{park} {name}") }
+        players = players_in("f{fare}l{loudness}")
+        _ = start_game(players)
+        _ = send(players[0], "call {destination.name} {fare} {loudness}\n")
+        expect receive(players[1]) == "ann is ready. Waiting for bob, cy.\n"
+        for player in players { close(player) }
       }
     }
   })
@@ -340,39 +349,31 @@ test "whichever call is made, a rival's connection gets the same one line" {
 
 test "rivals hear nothing of a call that's refused" {
   with_server(() => {
-    start_game("old")
+    _ = start_game()
     for _ in 0..2 {
-      for name in names { _ = send("old {name}", "call nakawa 9 9\n") }
+      for name in names { _ = send(name, "call nakawa 9 9\n") }
       wait(3s)
     }
 
-    _ = receive("old ann") + receive("old bob")
-    expect send("old ann", "call mukono 4 3\n") == "Sorry: you have only 2 voice left.\n"
-    expect send("old ann", "call mukono 4\n").starts_with("Sorry: type call")
-    expect receive("old bob") == ""
-    expect send("old ann", "call mukono 4 2\n") == "ann is ready. Waiting for bob, cy.\n"
-    expect send("old ann", "call ntinda 4 2\n").starts_with("Sorry: you've made your move")
-    expect receive("old bob") == "ann is ready. Waiting for bob, cy.\n"
+    _ = receive("ann") + receive("bob")
+    expect send("ann", "call mukono 4 3\n") == "Sorry: you have only 2 voice left.\n"
+    expect send("ann", "call mukono 4\n").starts_with("Sorry: type call")
+    expect receive("bob") == ""
+    expect send("ann", "call mukono 4 2\n") == "ann is ready. Waiting for bob, cy.\n"
+    expect send("ann", "call ntinda 4 2\n").starts_with("Sorry: you've made your move")
+    expect receive("bob") == "ann is ready. Waiting for bob, cy.\n"
   })
 }
 
 test "the last caller's repeated call isn't taken for the next round" {
   with_server(() => {
-    start_game("old")
-    for name in ["ann", "bob"] { _ = send("old {name}", "rest\n") }
-    reply = send("old cy", "call nakawa 9 9\ncall nakawa 9 9\n")
+    _ = start_game()
+    for name in ["ann", "bob"] { _ = send(name, "rest\n") }
+    reply = send("cy", "call nakawa 9 9\ncall nakawa 9 9\n")
     expect reply.ends_with("Sorry: that round is over. Wait for the next.\n")
     wait(3s)
-    expect send("old cy", "look\n").ends_with("call DESTINATION FARE LOUDNESS, or rest.\n")
+    expect send("cy", "look\n").ends_with("call DESTINATION FARE LOUDNESS, or rest.\n")
   })
-}
-
-// Starts a game of three on connections that have the players' names, and returns what ann sees.
-fn join_and_start() -> Text {
-  for name in names { _ = send(name, "join {name}\n") }
-  opening = send("ann", "start\n")
-  _ = receive("bob") + receive("cy")
-  opening
 }
 
 // Ends a move in the way that the last prompt in `seen` asks for.
@@ -385,7 +386,7 @@ fn as_prompted(move: Str, seen: Str) -> Text {
 test "with no pause, a call that's repeated isn't played in the next round" {
   senders = each(["ann", "bob", "ann", "cy"], ["ann", "bob", "cy", "ann"])
   with_options(["--pause", "0s"], () => {
-    opening = join_and_start()
+    opening = start_game()
     for name in senders {
       _ = send(name, as_prompted(if name == "ann" { "call mukono 4 2" } else { "rest" }, opening))
     }
@@ -399,7 +400,7 @@ test "with no pause, a call that's repeated isn't played in the next round" {
 
 test "a repeat that names its round is told why it's refused" {
   with_options(["--pause", "0s"], () => {
-    _ = join_and_start()
+    _ = start_game()
     call = "call mukono 4 2 round 1\n"
     _ = send("ann", call)
     expect send("ann", call) == "Sorry: you've made your move for this round.\n"
@@ -413,7 +414,7 @@ test "a repeat that names its round is told why it's refused" {
 test "with a pause of under a second, a move has to name its round" {
   with_options(["--pause", "999ms"], () => {
     prompt = "call DESTINATION FARE LOUDNESS round 1, or rest round 1.\n"
-    expect join_and_start().ends_with(prompt) and send("ann", "look\n").ends_with(prompt)
+    expect start_game().ends_with(prompt) and send("ann", "look\n").ends_with(prompt)
     expect send("ann", "rest\n") == "Sorry: end your move with round 1.\n"
     expect receive("bob") == ""
     expect send("ann", "REST Round 1\n") == "ann is ready. Waiting for bob, cy.\n"
@@ -422,14 +423,14 @@ test "with a pause of under a second, a move has to name its round" {
 
 test "with a pause of a second, a move needn't name its round" {
   with_options(["--pause", "1s"], () => {
-    expect join_and_start().ends_with("call DESTINATION FARE LOUDNESS, or rest.\n")
+    expect start_game().ends_with("call DESTINATION FARE LOUDNESS, or rest.\n")
     expect send("ann", "rest\n") == "ann is ready. Waiting for bob, cy.\n"
   })
 }
 
 test "a move for a round that isn't open yet isn't kept for it" {
   with_server(() => {
-    for name in names { _ = send(name, "join {name}\n") }
+    gather()
     expect send("ann", "rest round 1\n").ends_with("Sorry: no game has started.\n")
     _ = send("ann", "start\n")
     expect send("ann", "rest round 2\n") == "Sorry: this is round 1, not round 2.\n"
@@ -444,7 +445,7 @@ test "a move for a round that isn't open yet isn't kept for it" {
 
 test "a bad round is explained, and closes neither a player's connection nor a visitor's" {
   with_server(() => {
-    _ = join_and_start() + receive("visitor")
+    _ = start_game() + receive("visitor")
     for connection in ["ann", "visitor"] {
       for line in ["rest round\n", "rest round 0\n", "call mukono 4 2 round x\n"] {
         reply = write_bytes(connection, line, 1s)
@@ -473,7 +474,7 @@ type Deliveries = List<Delivery> where it.size <= 6
 fn outcomes_of(gap: Gap, moves: [Move], deliveries: [Delivery]) -> List<Text> {
   var story = ""
   with_options(["--pause", "{gap.pause}"], () => {
-    opening = join_and_start()
+    opening = start_game()
     lines = moves.map(move => {
       line = line_for(move)
       if gap.pause < 1s { as_prompted(line, opening) } else { "{line.trim()} round 1\n" }
@@ -507,31 +508,28 @@ test "a round's moves come out the same in any order, however often repeated, wi
 
 test "a round waits 45 seconds for a quiet player, and not at all for one who hangs up" {
   with_server(() => {
-    start_game("old")
-    for name in ["ann", "bob"] { _ = send("old {name}", "rest\n") }
+    _ = start_game()
+    for name in ["ann", "bob"] { _ = send(name, "rest\n") }
     wait(40s)
-    expect not receive("old ann").contains("What happened")
+    expect not receive("ann").contains("What happened")
     wait(7s)
-    expect receive("old ann").contains("What happened in round 1")
+    expect receive("ann").contains("What happened in round 1")
 
-    for name in ["ann", "bob"] { _ = send("old {name}", "rest\n") }
-    close("old cy")
-    expect receive("old ann").contains("What happened in round 2")
+    for name in ["ann", "bob"] { _ = send(name, "rest\n") }
+    close("cy")
+    expect receive("ann").contains("What happened in round 2")
   })
 }
 
 test "rounds end within a quarter of a second of their time, in many parks at once" {
   parks = List.filled_by(8, at => "park{at}")
   with_server(() => {
-    for park in parks {
-      for name in names { _ = send("{park} {name}", "join {name} {park}\n") }
-    }
-
+    for park in parks { gather(players_in(park)) }
     wait(125ms * each(0..8))  // The clock's ticks can fall anywhere in a round.
     _ = tasks.map(parks, park => {
       since = checkpoint()
       _ = write_bytes_until(
-        "{park} cy",
+        "cy {park}",
         "start\n",
         1m,
         reply => reply.bytes().contains("What happened"),
@@ -545,48 +543,47 @@ test "rounds end within a quarter of a second of their time, in many parks at on
 
 test "look shows the board, and the time that's left, to just the player who asks" {
   with_server(() => {
-    start_game("old")
+    _ = start_game()
     wait(30s)
-    expect send("old bob", "look\n").contains("Your move, bob, within 15s")
-    expect receive("old ann") + receive("old cy") == ""
+    expect send("bob", "look\n").contains("Your move, bob, within 15s")
+    expect receive("ann") + receive("cy") == ""
   })
 }
 
 test "a player who keeps typing anything but a move gets no more time" {
   with_server(() => {
-    start_game("old")
-    for name in ["ann", "bob"] { _ = send("old {name}", "rest\n") }
+    _ = start_game()
+    for name in ["ann", "bob"] { _ = send(name, "rest\n") }
     since = checkpoint()
     while checkpoint().at - since.at < 45_000 {
-      _ = send("old cy", "look\nstart\ncall mukono 3\n")
+      _ = send("cy", "look\nstart\ncall mukono 3\n")
       wait(1s)
     }
 
-    expect receive("old ann").contains("What happened in round 1")
+    expect receive("ann").contains("What happened in round 1")
   })
 }
 
 test "after a player hangs up, a call still fills its caller's bus, and earns for them" {
   with_server(() => {
-    start_game("old")
-    close("old ann")
-    _ = send("old bob", "call mukono 2 6\n")
-    expect send("old cy", "rest\n")
-      .contains("  ann is silent.\n  bob calls mukono for 2 at loudness 6")
+    _ = start_game()
+    close("ann")
+    _ = send("bob", "call mukono 2 6\n")
+    expect send("cy", "rest\n").contains("  ann is silent.\n  bob calls mukono for 2 at loudness 6")
     wait(3s)
-    _ = send("old bob", "call mukono 2 6\n")
+    _ = send("bob", "call mukono 2 6\n")
     wait(2m)
 
     // Ann's stand-in fills her bus on the other road, at 4 coins a seat.
-    expect receive("old cy")
+    expect receive("cy")
       .contains("  1. ann, 32 coins\n  2. bob, 16 coins\n  3. cy, 0 coins\nann wins.\n")
   })
 }
 
 test "a park that everyone leaves in the middle of a game is free again" {
   with_server(() => {
-    start_game("old")
-    for name in names { close("old {name}") }
+    _ = start_game()
+    for name in names { close(name) }
     wait(1m)
     expect send("di", "join di\n").contains("Here: di. Waiting for 2 more.")
   })
@@ -596,7 +593,7 @@ test "a player who stops reading is dropped, and the others finish their game" {
   set_time_limit(120s)
   schedule = ["--rounds", "200", "--round-time", "1s", "--pause", "0s"]
   scenarios.run(main, settings: ["--listen", "127.0.0.1:8090"] + schedule, () => {
-    for name in names { _ = send(name, "join {name}\n") }
+    gather()
     var story = send("ann", "start\n")
     for _ in 0..25 {
       wait(10s)
@@ -613,7 +610,7 @@ test "a player who falls 64 KB behind is told so when they read again, and is dr
   set_time_limit(120s)
   schedule = ["--rounds", "200", "--round-time", "250ms", "--pause", "0s"]
   scenarios.run(main, settings: ["--listen", "127.0.0.1:8090"] + schedule, () => {
-    for name in names { _ = send(name, "join {name}\n") }
+    gather()
     _ = write_bytes("cy", "help\n".repeat(60), 0s)  // The replies fill cy's connection.
     _ = send("ann", "start\n")
     for _ in 0..4 {
@@ -648,7 +645,7 @@ test "replies to lines that come together keep their order, through a join and u
 test "a shutdown gives a player who is behind a moment to catch up" {
   is_own_doing = each(true, false)
   with_server(() => {
-    for name in ["ann", "bob"] { _ = send(name, "join {name}\n") }
+    gather(["ann", "bob"])
     _ = receive("ann")
     if is_own_doing {
       _ = write_bytes("ann", "help\n".repeat(40), 0s)
@@ -732,7 +729,7 @@ test "a player is dropped just when their idle time is up, whatever goes on" (
         :passerby => _ = send("bob", "join bob\nquit\n")
         :game_starts if now < game_ends => {}
         :game_starts => {
-          for name in ["bob", "cy"] { _ = send(name, "join {name}\n") }
+          gather(["bob", "cy"])
           game_ends = time_since(since) + game_time
           _ = send("bob", "start\nquit\n") + send("cy", "quit\n")
         }
@@ -790,7 +787,7 @@ test "players may be silent all through a game, and their idle time starts at it
   with_options(
     ["--idle-time", "2s", "--rounds", "1", "--round-time", "5s", "--pause", "1s"],
     () => {
-      _ = join_and_start()
+      _ = start_game()
       _ = tasks.map(names, name => {
         story = write_bytes_until(name, "", 10s, reply => reply.bytes().contains("share the win."))
         expect story.bytes().ends_with("Here: ann, bob, cy. Anyone may type start.\n")
@@ -806,7 +803,7 @@ test "a game that starts as a player's idle time runs out has them all through, 
     since = checkpoint()
     _ = send("ann", "join ann\n")
     wait(1s)
-    for name in ["bob", "cy"] { _ = send(name, "join {name}\n") }
+    gather(["bob", "cy"])
     wait_until(since, start_at)
     has_started = send("cy", "start\n").contains("=== Round 1")
     wait(10s)
@@ -910,7 +907,7 @@ test "a player who receives nothing leaves in the lost time, whatever else is se
 ) {
   set_time_limit(120s)
   with_options(["--lost-time", "30s"], () => {
-    for name in ["ann", "bob"] { _ = send(name, "join {name}\n") }
+    gather(["ann", "bob"])
     _ = receive("ann")
     help = send("bob", "help\n")
 
@@ -938,7 +935,7 @@ test "--help covers the lost time, which has to be over 0s" {
 
 test "a player who quits frees their name, and the others are told" {
   with_server(() => {
-    for name in ["ann", "bob"] { _ = send(name, "join {name}\n") }
+    gather(["ann", "bob"])
     _ = receive("ann")
     reply = write_bytes("bob", "quit\n", 1s)
     expect reply.bytes() == "Goodbye.\n" and reply.is_closed()
@@ -953,13 +950,13 @@ fn first_crowds(options: [Str]) -> List<Text> {
   var openings = List<Text>()
   scenarios.run(main, settings: ["--listen", "127.0.0.1:8090", "--rounds", "1"] + options, () => {
     for park in ["old", "new"] {
-      for name in names { _ = send("{park} {name}", "join {name} {park}\n") }
-      openings.push(send("{park} cy", "start\n"))
+      gather(players_in(park))
+      openings.push(send("cy {park}", "start\n"))
     }
 
     wait(1m)
-    _ = receive("old cy")
-    openings.push(send("old cy", "start\n"))
+    _ = receive("cy old")
+    openings.push(send("cy old", "start\n"))
   })
 
   openings.map(opening => Text(opening.cut_text("waiting for").1 else panic("no game started")))
@@ -978,7 +975,7 @@ test "with a seed, every game gets the same passengers, and another seed brings 
 
 test "by default, a game has 15 rounds of 45 seconds, with 2 between them" {
   scenarios.run(main, settings: ["--listen", "127.0.0.1:8090"], () => {
-    for name in names { _ = send(name, "join {name}\n") }
+    gather()
     opening = send("ann", "start\n")
     expect opening.contains("=== Round 1 of 15 ===") and opening.contains("within 45s")
     for name in names { _ = send(name, "rest\n") }
@@ -1018,7 +1015,7 @@ test "everyone is told who is hired and fired, and each list shows styles" {
 test "a refused hire or fire says why, and changes nothing" {
   with_options(["--pause", "0s"], () => {
     expect send("visitor", "hire kato\n").ends_with("Sorry: first type join NAME.\n")
-    for name in ["ann", "bob"] { _ = send(name, "join {name}\n") }
+    gather(["ann", "bob"])
     _ = receive("ann")
     for line in ["hire\n", "hire kato fast\n", "hire abcdefghijklm\n"] {
       expect send("ann", line) == "Sorry: type hire NAME, then cheap, steady or loud if you like.\n"
@@ -1177,7 +1174,7 @@ fn bob_and_cy_rest(round: Int) -> Text {
 
 test "a leaver's call stands, and a stand-in works her bus until the game ends" {
   with_options(["--pause", "0s", "--rounds", "3"], () => {
-    _ = join_and_start() + send("ann", "call mukono 4 2 round 1\n")
+    _ = start_game() + send("ann", "call mukono 4 2 round 1\n")
     close("ann")
     for name in ["bob", "cy"] {
       expect receive(name).ends_with("\nann has gone home. A stand-in takes the bus.\n")
@@ -1196,7 +1193,7 @@ test "a leaver's call stands, and a stand-in works her bus until the game ends" 
 
 test "a leaver who hasn't moved rests, and her stand-in starts in the next round" {
   with_options(["--pause", "0s", "--rounds", "2"], () => {
-    _ = join_and_start() + send("ann", "quit\n")
+    _ = start_game() + send("ann", "quit\n")
     expect bob_and_cy_rest(1).contains("ann is silent.")
     second = bob_and_cy_rest(2)
     expect second.contains("ann calls ntinda for 4 at loudness 5, heard by all: 8 climb on.")
@@ -1221,7 +1218,7 @@ fn come_back(name: Str) -> Text {
 
 test "a player who hangs up takes her bus back, and the round waits for her" {
   with_options(["--pause", "0s"], () => {
-    _ = join_and_start()
+    _ = start_game()
     board = send("ann", "look\n").cut_text("within").0
     close("ann")
     for name in ["bob", "cy"] { expect receive(name) == ann_is_gone }
@@ -1239,7 +1236,7 @@ test "a player who hangs up takes her bus back, and the round waits for her" {
 
 test "a player who comes back in a pause is told the stand-in's call, and stays after the game" {
   with_options(["--rounds", "3", "--pause", "2s"], () => {
-    _ = join_and_start() + send("ann", "call mukono 4 2 round 1\n")
+    _ = start_game() + send("ann", "call mukono 4 2 round 1\n")
     close("ann")
     _ = bob_and_cy_rest(1)
     wait(3s)
@@ -1263,7 +1260,7 @@ test "a player who comes back in a pause is told the stand-in's call, and stays 
 
 test "a player whose bus is on the road when she comes back isn't waited for until it's in" {
   with_options(["--pause", "0s"], () => {
-    _ = join_and_start() + send("ann", "quit\n") + bob_and_cy_rest(1) + bob_and_cy_rest(2)
+    _ = start_game() + send("ann", "quit\n") + bob_and_cy_rest(1) + bob_and_cy_rest(2)
     welcome = come_back("ann")
     expect welcome.starts_with("{ann_is_back}Last call: ntinda for 4 at loudness 5, in round 2.\n")
     expect welcome.ends_with("You're on the road.\n")
@@ -1279,7 +1276,7 @@ test "a player whose bus is on the road when she comes back isn't waited for unt
 
 test "the stand-in's move in the open round stands, and is its last" {
   with_options(["--pause", "0s"], () => {
-    _ = join_and_start() + send("ann", "call nakawa 9 9 round 1\n") + bob_and_cy_rest(1)
+    _ = start_game() + send("ann", "call nakawa 9 9 round 1\n") + bob_and_cy_rest(1)
     _ = send("ann", "call nakawa 9 9 round 2\n")
     close("ann")
     _ = bob_and_cy_rest(2)
@@ -1295,7 +1292,7 @@ test "the stand-in's move in the open round stands, and is its last" {
 
 test "a bus's last call outlasts a rest, but not its game" {
   with_options(["--rounds", "3", "--pause", "0s"], () => {
-    _ = join_and_start() + send("ann", "call mukono 4 2 round 1\n") + bob_and_cy_rest(1)
+    _ = start_game() + send("ann", "call mukono 4 2 round 1\n") + bob_and_cy_rest(1)
     _ = send("ann", "rest round 2\n") + bob_and_cy_rest(2)
     close("ann")
     expect come_back("ann").contains("\nLast call: mukono for 4 at loudness 2, in round 1.\n")
@@ -1322,7 +1319,7 @@ test "during a game, nobody joins as a newcomer, a hired conductor or a person w
 
 test "coming back gives a round no more time, and can be done again" {
   with_options(["--pause", "0s", "--round-time", "3s"], () => {
-    for name in names { _ = send(name, "join {name}\n") }
+    gather()
     wait(50ms * each(0..5))  // The clock's ticks can fall anywhere in a round.
     _ = send("ann", "start\n")
     since = checkpoint()  // A scene takes as long to hand over the outcome as it did the board.
@@ -1354,7 +1351,7 @@ test "the last person to leave a game has nothing to come back to" {
 test "whoever takes a bus back isn't told its call in the open round, even a stand-in's" {
   is_her_own = each(true, false)
   with_options(["--pause", "0s"], () => {
-    _ = join_and_start() + send("ann", "call mukono 4 2 round 1\n")
+    _ = start_game() + send("ann", "call mukono 4 2 round 1\n")
     if is_her_own {
       _ = bob_and_cy_rest(1) + send("ann", "call mukono 5 5 round 2\n")
     }
@@ -1371,7 +1368,7 @@ test "whoever takes a bus back isn't told its call in the open round, even a sta
 
 test "of those who ask for a bus at once, one gets it, and everyone has their old place" {
   with_options(["--pause", "0s", "--rounds", "1"], () => {
-    _ = join_and_start() + send("ann", "quit\n") + send("bob", "quit\n") + receive("cy")
+    _ = start_game() + send("ann", "quit\n") + send("bob", "quit\n") + receive("cy")
     replies = simulate(only: [], () => tasks.map_index(6, i => {
       send("client-{i}", "join {names[i % 3]}\nrest round 1\n")
     }))
@@ -1386,7 +1383,7 @@ test "of those who ask for a bus at once, one gets it, and everyone has their ol
 test "a player who has fallen behind keeps the bus until dropped, and can then come back" {
   set_time_limit(120s)
   with_options(["--rounds", "200", "--round-time", "250ms", "--pause", "0s"], () => {
-    _ = join_and_start()
+    _ = start_game()
     _ = write_bytes("ann", "help\n".repeat(60), 0s)  // The replies fill ann's connection.
     for _ in 0..4 {
       wait(10s)
@@ -1401,7 +1398,7 @@ test "a player who has fallen behind keeps the bus until dropped, and can then c
 
 test "a player who keeps leaving and coming back gets no second move, and no more time" {
   with_options(["--pause", "0s", "--round-time", "5s"], () => {
-    _ = join_and_start()
+    _ = start_game()
     since = checkpoint()
     _ = send("ann", "call mukono 4 2 round 1\nquit\n")
     for time in [0s, 2s, 4s] {
@@ -1418,7 +1415,7 @@ test "a player who keeps leaving and coming back gets no second move, and no mor
 
 test "after the result, a leaver joins as a newcomer" {
   with_options(["--pause", "0s", "--rounds", "1"], () => {
-    _ = join_and_start() + send("ann", "quit\n") + bob_and_cy_rest(1)
+    _ = start_game() + send("ann", "quit\n") + bob_and_cy_rest(1)
     expect come_back("ann") == "ann pulls in. Here: bob, cy, ann. Anyone may type start.\n"
   })
 }
@@ -1430,7 +1427,7 @@ fn quit_and_come_back(name: Str) {
 
 test "a bus is taken back three times in a round, and each bus has its own count" {
   with_options(["--pause", "0s"], () => {
-    _ = join_and_start()
+    _ = start_game()
     for _ in 0..3 { quit_and_come_back("ann") }
     _ = send("ann", "quit\n") + receive("bob")
     expect come_back("ann") == too_often and receive("bob") == ""
@@ -1443,7 +1440,7 @@ test "a bus is taken back three times in a round, and each bus has its own count
 
 test "returns in a pause count with the round before it" {
   with_options(["--pause", "2s"], () => {
-    _ = join_and_start() + receive("visitor") + receive("ann again")
+    _ = start_game() + receive("visitor") + receive("ann again")
     for _ in 0..2 { quit_and_come_back("ann") }
     _ = send("ann", "rest round 1\n") + bob_and_cy_rest(1)
     quit_and_come_back("ann")
@@ -1459,7 +1456,7 @@ test "returns in a pause count with the round before it" {
 
 test "a flood of returns tells a player of three, however many try at once" {
   with_options(["--pause", "0s"], () => {
-    _ = join_and_start() + send("ann", "quit\n") + receive("bob")
+    _ = start_game() + send("ann", "quit\n") + receive("bob")
     _ = simulate(only: [], () => tasks.map_index(4, i => {
       for _ in 0..3 { _ = send("client-{i}", "join ann\nquit\n") }
     }))
@@ -1479,7 +1476,7 @@ test "however a player leaves, her move is played just if the park announced it"
 ) {
   set_time_limit(120s)
   with_options(["--pause", "0s", "--lost-time", "2s"], () => {
-    _ = join_and_start()
+    _ = start_game()
 
     // The server never gets to a line that's behind more replies than her connection holds.
     before = "help\n".repeat(if is_held_up { 60 } else if exit is :is_lost { 15 } else { 0 })
