@@ -9,8 +9,10 @@ import ./routes { Stop }
 
 with scenarios
 
-fn with_options(options: [Str], scenario: fn()) {
-  scenarios.run(main, settings: ["--listen", "127.0.0.1:8090", "--seed", "7"] + options, scenario)
+fn with_options(options: [Str], seed: Int? = 7, scenario: fn()) {
+  seeding: List<Text> = if seed is some(number) { ["--seed", "{number}"] } else { [] }
+  settings = ["--listen", "127.0.0.1:8090"] + seeding.map(word => word[..]) + options
+  scenarios.run(main, settings: settings, scenario)
 }
 
 fn with_server(scenario: fn()) { with_options(["--rounds", "3"], scenario) }
@@ -536,7 +538,7 @@ test "rounds end within a quarter of a second of their time, in many parks at on
       )
 
       // A scene hands over a reply 100 ms after it arrives.
-      expect 45_000 <= checkpoint().at - since.at - 100 <= 45_250
+      expect 45s <= time_since(since) - 100ms <= 45_250ms
     })
   })
 }
@@ -555,7 +557,7 @@ test "a player who keeps typing anything but a move gets no more time" {
     _ = start_game()
     for name in ["ann", "bob"] { _ = send(name, "rest\n") }
     since = checkpoint()
-    while checkpoint().at - since.at < 45_000 {
+    while time_since(since) < 45s {
       _ = send("cy", "look\nstart\ncall mukono 3\n")
       wait(1s)
     }
@@ -592,7 +594,7 @@ test "a park that everyone leaves in the middle of a game is free again" {
 test "a player who stops reading is dropped, and the others finish their game" {
   set_time_limit(120s)
   schedule = ["--rounds", "200", "--round-time", "1s", "--pause", "0s"]
-  scenarios.run(main, settings: ["--listen", "127.0.0.1:8090"] + schedule, () => {
+  with_options(schedule, seed: none, () => {
     gather()
     var story = send("ann", "start\n")
     for _ in 0..25 {
@@ -609,7 +611,7 @@ test "a player who stops reading is dropped, and the others finish their game" {
 test "a player who falls 64 KB behind is told so when they read again, and is dropped" {
   set_time_limit(120s)
   schedule = ["--rounds", "200", "--round-time", "250ms", "--pause", "0s"]
-  scenarios.run(main, settings: ["--listen", "127.0.0.1:8090"] + schedule, () => {
+  with_options(schedule, seed: none, () => {
     gather()
     _ = write_bytes("cy", "help\n".repeat(60), 0s)  // The replies fill cy's connection.
     _ = send("ann", "start\n")
@@ -944,11 +946,10 @@ test "a player who quits frees their name, and the others are told" {
   })
 }
 
-// Plays with these options, and returns the first crowd of a game in each of two parks, and then of
-// a second game in one of them.
-fn first_crowds(options: [Str]) -> List<Text> {
+// The first crowd of a game in each of two parks, and then of a second game in one of them.
+fn first_crowds(seed: Int?) -> List<Text> {
   var openings = List<Text>()
-  scenarios.run(main, settings: ["--listen", "127.0.0.1:8090", "--rounds", "1"] + options, () => {
+  with_options(["--rounds", "1"], seed, () => {
     for park in ["old", "new"] {
       gather(players_in(park))
       openings.push(send("cy {park}", "start\n"))
@@ -963,18 +964,18 @@ fn first_crowds(options: [Str]) -> List<Text> {
 }
 
 test "without a seed, each game gets its own passengers" {
-  expect Set.of(first_crowds([])).size == 3
+  expect Set.of(first_crowds(none)).size == 3
 }
 
 test "with a seed, every game gets the same passengers, and another seed brings others" {
-  crowds = first_crowds(["--seed", "7"])
+  crowds = first_crowds(7)
   expect Set.of(crowds).size == 1
-  expect first_crowds(["--seed", "7"]) == crowds
-  expect first_crowds(["--seed", "8"])[0] != crowds[0]
+  expect first_crowds(7) == crowds
+  expect first_crowds(8)[0] != crowds[0]
 }
 
 test "by default, a game has 15 rounds of 45 seconds, with 2 between them" {
-  scenarios.run(main, settings: ["--listen", "127.0.0.1:8090"], () => {
+  with_options([], seed: none, () => {
     gather()
     opening = send("ann", "start\n")
     expect opening.contains("=== Round 1 of 15 ===") and opening.contains("within 45s")
@@ -992,7 +993,7 @@ test "a shutdown doesn't wait for an idle client" {
     since = checkpoint()
     send_sigterm()
     expect since.exit_codes() == [0]
-    expect checkpoint().at - since.at < 1000
+    expect time_since(since) < 1s
     expect receive("ann") == "The server is closing. Goodbye.\n"
   })
 }
@@ -1113,16 +1114,12 @@ test "a computer conductor isn't waited for, and makes its call whatever a perso
 }
 
 test "of two routes with eight waiting, computer conductors call the first on the board" {
-  scenarios.run(
-    main,
-    settings: ["--listen", "127.0.0.1:8090", "--seed", "0", "--pause", "0s"],
-    () => {
-      outcome = outcome_in(send("ann", "join ann\nhire kato\nhire zed\nstart\nrest round 1\n"))
-      for name in ["kato", "zed"] {
-        expect outcome.contains("{name} calls ntinda for 4 at loudness 5")
-      }
-    },
-  )
+  with_options(["--pause", "0s"], seed: 0, () => {
+    outcome = outcome_in(send("ann", "join ann\nhire kato\nhire zed\nstart\nrest round 1\n"))
+    for name in ["kato", "zed"] {
+      expect outcome.contains("{name} calls ntinda for 4 at loudness 5")
+    }
+  })
 }
 
 test "the conductor who was hired last makes room for a person, unless the join is refused" {
