@@ -5,6 +5,7 @@ import server/scenarios {
 }
 import ./calls { Call }
 import ./game { Move }
+import ./help { rules }
 import ./routes { Stop }
 
 with scenarios
@@ -23,6 +24,14 @@ fn send(connection: Str, text: Str) -> Text {
 }
 
 fn receive(connection: Str) -> Text { send(connection, "") }
+
+// How much can be unread in a scene. A client's machine takes 32 KB, and the server's holds as much
+// again. After that, the server's sends wait.
+const machine_buffer = 32 << 10
+const connection_buffer = 2 * machine_buffer
+
+// The fewest `help` lines whose replies come to more than `size` bytes.
+fn helps_to_overflow(size: Int) -> Text { "help\n".repeat(size / rules().size + 1) }
 
 test "a visitor is greeted, and can read the map" {
   with_server(() => {
@@ -613,7 +622,7 @@ test "a player who falls 64 KB behind is told so when they read again, and is dr
   schedule = ["--rounds", "200", "--round-time", "250ms", "--pause", "0s"]
   with_options(schedule, seed: none, () => {
     gather()
-    _ = write_bytes("cy", "help\n".repeat(60), 0s)  // The replies fill cy's connection.
+    _ = write_bytes("cy", helps_to_overflow(3 * connection_buffer), 0s)
     _ = send("ann", "start\n")
     for _ in 0..4 {
       wait(10s)
@@ -650,7 +659,7 @@ test "a shutdown gives a player who is behind a moment to catch up" {
     gather(["ann", "bob"])
     _ = receive("ann")
     if is_own_doing {
-      _ = write_bytes("ann", "help\n".repeat(40), 0s)
+      _ = write_bytes("ann", helps_to_overflow(2 * connection_buffer), 0s)
     } else {
       for _ in 0..7 { _ = send("bob", "hire kato\nfire kato\n".repeat(90)) }
     }
@@ -663,7 +672,7 @@ test "a shutdown gives a player who is behind a moment to catch up" {
       },
     )
 
-    expect rest.size > 64 << 10 and rest.ends_with("The server is closing. Goodbye.\n")
+    expect rest.size > connection_buffer and rest.ends_with("The server is closing. Goodbye.\n")
   })
 }
 
@@ -818,14 +827,14 @@ test "a player who types while their replies are held up isn't taken for silent"
     _ = send("ann", "join ann\n")
     help = send("ann", "help\n")
 
-    // Her connection holds 64 KB, so the last one or two of these replies don't fit.
-    count = (64 << 10) / help.size + each(1, 2)
-    _ = write_bytes("ann", "help\n".repeat(count), 0s)
+    // The last one or two of the replies don't fit.
+    flood = helps_to_overflow(connection_buffer + each(0, help.size))
+    _ = write_bytes("ann", flood, 0s)
     wait(30s)
 
     // A scene can't type without reading. But her line is there when the send ends, and the server
     // can't tell for how long it has been.
-    expect send("ann", "\n") == help.repeat(count)
+    expect send("ann", "\n") == help.repeat(flood.count("help"))
     expect send("ann", "look\n") == "Here: ann. Waiting for 2 more.\n"
   })
 }
@@ -865,11 +874,11 @@ test "a player who reads nothing for a minute is dropped, and one who catches up
     _ = receive("ann")
     help = send("bob", "help\n")
 
-    // That's more than the connection holds, and bob doesn't stay to read it.
-    flood = "help\n".repeat(100)
+    // Bob doesn't stay to read the replies.
+    flood = helps_to_overflow(5 * connection_buffer)
     expect write_bytes("bob", flood, 0s).bytes().is_empty()
     wait(55s)
-    expect receive("bob") == help.repeat(100)
+    expect receive("bob") == help.repeat(flood.count("help"))
 
     _ = write_bytes("bob", flood, 0s)
     wait(55s)
@@ -885,10 +894,10 @@ test "the lost time replaces that minute, for a player or a visitor" {
   with_options(["--lost-time", "{lost_time}"], () => {
     _ = send("bob", greeting)
     help = send("bob", "help\n")
-    flood = "help\n".repeat(100)
+    flood = helps_to_overflow(5 * connection_buffer)
     _ = write_bytes("bob", flood, 0s)
     wait(lost_time - 1s)
-    expect receive("bob") == help.repeat(100)
+    expect receive("bob") == help.repeat(flood.count("help"))
 
     _ = write_bytes("bob", flood, 0s)
     wait(lost_time + 2s)
@@ -911,12 +920,9 @@ test "a player who receives nothing leaves in the lost time, whatever else is se
   with_options(["--lost-time", "30s"], () => {
     gather(["ann", "bob"])
     _ = receive("ann")
-    help = send("bob", "help\n")
-
-    // In a scene, her machine takes 32 KB, and the server's holds as much again.
-    count = (if is_send_held_up { 64 << 10 } else { 32 << 10 }) / help.size + 1
+    flood = helps_to_overflow(if is_send_held_up { connection_buffer } else { machine_buffer })
     since = checkpoint()
-    _ = write_bytes("ann", "help\n".repeat(count), 0s)
+    _ = write_bytes("ann", flood, 0s)
     for burst in bursts {
       wait(1s * burst.after_seconds)
       expect not send("bob", "hire kato\nfire kato\n".repeat(burst.hirings)).contains("gone home")
@@ -1381,7 +1387,7 @@ test "a player who has fallen behind keeps the bus until dropped, and can then c
   set_time_limit(120s)
   with_options(["--rounds", "200", "--round-time", "250ms", "--pause", "0s"], () => {
     _ = start_game()
-    _ = write_bytes("ann", "help\n".repeat(60), 0s)  // The replies fill ann's connection.
+    _ = write_bytes("ann", helps_to_overflow(3 * connection_buffer), 0s)
     for _ in 0..4 {
       wait(10s)
       _ = receive("bob") + receive("cy")
@@ -1476,7 +1482,14 @@ test "however a player leaves, her move is played just if the park announced it"
     _ = start_game()
 
     // The server never gets to a line that's behind more replies than her connection holds.
-    before = "help\n".repeat(if is_held_up { 60 } else if exit is :is_lost { 15 } else { 0 })
+    before = if is_held_up {
+      helps_to_overflow(3 * connection_buffer)
+    } else if exit is :is_lost {
+      helps_to_overflow(machine_buffer)
+    } else {
+      ""
+    }
+
     after = match exit {
       :quits => "quit\n"
       :sends_long_line => "x".repeat(300) + "\n"
