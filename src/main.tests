@@ -335,7 +335,7 @@ test "no byte that others receive depends on a secret move" (secret: Call, inter
   expect overheard(:call(secret), interludes) == overheard(:rest, interludes)
 }
 
-test "nor does any byte that a rival gets by taking the caller's bus" (secret: Call) {
+test "a rival who takes the caller's bus gets no byte that depends on her call" (secret: Call) {
   set_time_limit(120s)
   theft: List<Interlude> = [:ann_hangs_up, :visitor_knocks]
   heard = overheard(:call(secret), theft)
@@ -409,7 +409,7 @@ test "with no pause, a call that's repeated isn't played in the next round" {
   })
 }
 
-test "a repeat that names its round is told why it's refused" {
+test "a player who repeats a move that names its round is told why it's refused" {
   with_options(["--pause", "0s"], () => {
     _ = start_game()
     call = "call mukono 4 2 round 1\n"
@@ -454,7 +454,7 @@ test "a move for a round that isn't open yet isn't kept for it" {
   })
 }
 
-test "a bad round is explained, and closes neither a player's connection nor a visitor's" {
+test "a bad round number is explained, and closes neither a player's connection nor a visitor's" {
   with_server(() => {
     _ = start_game() + receive("visitor")
     for connection in ["ann", "visitor"] {
@@ -839,7 +839,7 @@ test "a player who types while their replies are held up isn't taken for silent"
   })
 }
 
-test "the idle time is a visitor's too" {
+test "a silent visitor is dropped when --idle-time is up" {
   with_options(["--idle-time", "2s"], () => {
     _ = receive("visitor")
     wait(1s)
@@ -867,7 +867,7 @@ test "with a long idle time, a player may wait a day for others, even in the mid
   })
 }
 
-test "a player who reads nothing for a minute is dropped, and one who catches up loses nothing" {
+test "by default, a player who reads nothing has a minute to catch up, and loses nothing if they do" {
   with_server(() => {
     _ = send("ann", "join ann\n")
     _ = send("bob", "join bob\n")
@@ -888,7 +888,7 @@ test "a player who reads nothing for a minute is dropped, and one who catches up
   })
 }
 
-test "the lost time replaces that minute, for a player or a visitor" {
+test "a player or a visitor who reads nothing is dropped after --lost-time, and not before" {
   lost_time = each(5s, 3m)
   greeting = each("join bob\n", "")
   with_options(["--lost-time", "{lost_time}"], () => {
@@ -1277,7 +1277,7 @@ test "a player whose bus is on the road when she comes back isn't waited for unt
   })
 }
 
-test "the stand-in's move in the open round stands, and is its last" {
+test "when a player comes back, her stand-in's move in the open round stands, and it makes no more" {
   with_options(["--pause", "0s"], () => {
     _ = start_game() + send("ann", "call nakawa 9 9 round 1\n") + bob_and_cy_rest(1)
     _ = send("ann", "call nakawa 9 9 round 2\n")
@@ -1457,7 +1457,7 @@ test "returns in a pause count with the round before it" {
   })
 }
 
-test "a flood of returns tells a player of three, however many try at once" {
+test "a player hears of only three returns of a bus in a round, however many try at once" {
   with_options(["--pause", "0s"], () => {
     _ = start_game() + send("ann", "quit\n") + receive("bob")
     _ = simulate(only: [], () => tasks.map_index(4, i => {
