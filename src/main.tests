@@ -1,37 +1,25 @@
 // These tests run the real main on a simulated network and clock.
 import tasks
-import server/scenarios {
-  Checkpoint, checkpoint, close, send_sigterm, wait, write_bytes, write_bytes_until,
-}
+import server/scenarios { checkpoint, close, send_sigterm, wait, write_bytes, write_bytes_until }
 import ./calls { Call }
 import ./game { Move }
-import ./help { rules }
 import ./routes { Stop }
+import ./scenes/helpers {
+  Probe, ann_is_back, ann_is_gone, bob_and_cy_rest, connection_buffer, gather, helps_to_overflow,
+  line_for, machine_buffer, names, outcome_in, players_in, receive, send, start_game, time_of_drop,
+  time_since, under_way, wait_until,
+}
 
 with scenarios
 
-fn with_options(options: [Str], seed: Int? = 7, scenario: fn()) {
+// Runs a scene against a server that has these options, and `--seed` unless `seed` is none.
+pub fn with_options(options: [Str], seed: Int? = 7, scenario: fn()) {
   seeding: List<Text> = if seed is some(number) { ["--seed", "{number}"] } else { [] }
   settings = ["--listen", "127.0.0.1:8090"] + seeding.map(word => word[..]) + options
   scenarios.run(main, settings: settings, scenario)
 }
 
-fn with_server(scenario: fn()) { with_options(["--rounds", "3"], scenario) }
-
-// Sends text on the named connection, which stays open, and returns what arrives soon afterward.
-fn send(connection: Str, text: Str) -> Text {
-  write_bytes(connection, text, 200ms).bytes().utf8_lossy()
-}
-
-fn receive(connection: Str) -> Text { send(connection, "") }
-
-// How much can be unread in a scene. A client's machine takes 32 KB, and the server's holds as much
-// again. After that, the server's sends wait.
-const machine_buffer = 32 << 10
-const connection_buffer = 2 * machine_buffer
-
-// The fewest `help` lines whose replies come to more than `size` bytes.
-fn helps_to_overflow(size: Int) -> Text { "help\n".repeat(size / rules().size + 1) }
+pub fn with_server(scenario: fn()) { with_options(["--rounds", "3"], scenario) }
 
 test "a visitor is greeted, and can read the map" {
   with_server(() => {
@@ -155,31 +143,6 @@ test "of seven who join at once, six get in" {
   })
 }
 
-// A player's connection is named by what follows `join`, as in "ann", or "ann new" in another park.
-const names: List<Text> = ["ann", "bob", "cy"]
-
-fn players_in(park: Str) -> List<Text> { names.map(name => "{name} {park}") }
-
-fn gather(players: [Text] = names) {
-  for player in players { _ = send(player, "join {player}\n") }
-}
-
-// Gathers the players and starts their game. Returns what the first of them sees, and leaves nobody
-// with anything unread.
-fn start_game(players: [Text] = names) -> Text {
-  gather(players)
-  opening = send(players[0], "start\n")
-  expect opening.contains("=== Round 1 of ")
-  for player in players[1..] { _ = receive(player) }
-  opening
-}
-
-fn outcome_in(text: Str) -> Text {
-  (_, rest) = text.cut_text("--- What happened")
-  (outcome, _) = (rest else panic("no round was played")).cut_text("\n===")
-  outcome
-}
-
 test "a game is played from the first call to the result" {
   with_server(() => {
     expect send("visitor", "rest\n").contains("Sorry: first type join NAME.")
@@ -239,10 +202,6 @@ test "three equal calls come out the same on a fresh server, in each of the six 
   expect stories.size == 1
 }
 
-fn time_since(since: Checkpoint) -> Duration { Duration.from_ms(checkpoint().at - since.at) }
-
-fn wait_until(since: Checkpoint, time: Duration) { wait(time - time_since(since)) }
-
 // What happens in round 1 if these players call 10 ms apart, starting this long after it opened.
 fn outcome_of_calls(callers: [Str], after: Duration) -> Text {
   var outcome = ""
@@ -272,11 +231,6 @@ test "a call counts until the round's time is up, and no longer" {
   expect outcome_of_calls(["ann"], 45_020ms).contains("ann is silent")
 }
 
-fn line_for(move: Move) -> Text {
-  :call(call) = move else return "rest\n"
-  "call {call.destination.name} {call.fare} {call.loudness}\n"
-}
-
 // What can happen between ann's move and the end of the round, which waits for cy.
 type Interlude =
   | bob_moves(Move)
@@ -286,7 +240,6 @@ type Interlude =
   | visitor_knocks
   | ann_hangs_up
 
-type Probe = look | start | help | map | nonsense
 type Interludes = List<Interlude> where it.size <= 6
 
 // All that each connection but ann's receives, step by step, from her move until just before the
@@ -712,13 +665,6 @@ data Incident { kind: IncidentKind, after: Minutes }
 type IncidentKind = types(Probe) | types_blank | types_no_newline | passerby | game_starts
 type Minutes = Int where 1 <= it <= 9
 type Incidents = List<Incident> where it.size <= 5
-
-// Waits for the goodbye to a silent client, and returns how long after `since` it came.
-fn time_of_drop(connection: Str, since: Checkpoint) -> Duration {
-  reply = write_bytes_until(connection, "", 30m, _ => false)
-  expect reply.bytes().ends_with("You were silent for too long. Goodbye.\n") and reply.is_closed()
-  time_since(since)
-}
 
 test "a player is dropped just when their idle time is up, whatever goes on" (
   incidents: Incidents,
@@ -1169,12 +1115,6 @@ test "of six who join while a person hires, five get in, and no computer conduct
   })
 }
 
-// Returns what cy is told.
-fn bob_and_cy_rest(round: Int) -> Text {
-  _ = send("bob", "rest round {round}\n")
-  send("cy", "rest round {round}\n")
-}
-
 test "a leaver's call stands, and a stand-in works her bus until the game ends" {
   with_options(["--pause", "0s", "--rounds", "3"], () => {
     _ = start_game() + send("ann", "call mukono 4 2 round 1\n")
@@ -1208,9 +1148,6 @@ test "a leaver who hasn't moved rests, and her stand-in starts in the next round
   })
 }
 
-const ann_is_gone = "ann has gone home. A stand-in takes the bus.\n"
-const ann_is_back = "ann takes the bus back.\n"
-const under_way = "Sorry: a game is under way in that park. Try another, with join NAME PARK.\n"
 const too_often = "Sorry: that bus has been taken back three times this round. Wait for the next.\n"
 
 // Joins on a new connection that has the player's name, and returns what follows the greeting.
