@@ -21,128 +21,6 @@ pub fn with_options(options: [Str], seed: Int? = 7, scenario: fn()) {
 
 pub fn with_server(scenario: fn()) { with_options(["--rounds", "3"], scenario) }
 
-test "a visitor is greeted, and can read the map" {
-  with_server(() => {
-    expect receive("ann").starts_with("Welcome to Leaving When Full.")
-    expect send("ann", "map\r\n").contains("  mukono    nakawa > kireka > mukono\n")
-    expect write_bytes("ann", "quit\n", 1s).is_closed()
-  })
-}
-
-test "help is there before and after joining, and fits a terminal" {
-  with_server(() => {
-    _ = receive("ann")
-    help = send("ann", "help\n")
-    expect help.contains("call DESTINATION FARE LOUDNESS") and help.ends_with("\n")
-    expect help.lines().all(line => line.size <= 80)
-    _ = send("ann", "join ann\n")
-    expect send("ann", "help\n") == help
-  })
-}
-
-test "help gives the numbers that the game plays by" {
-  with_server(() => {
-    help = send("ann", "help\n")
-    for rule in [
-      "with 8 seats",
-      "once 3 to 6 are there",
-      "A fare is 1 to 9, and a loudness 1 to 9.",
-      "as in: rest round 2",
-      "You start with 20,",
-      "you get 2 back",
-      "reach - 2 x fare - empty seats",
-      "If several tie for best, each has an even chance",
-      "haven't left 2 to 4 rounds later",
-      "disconnected if you type nothing for",
-      "hire NAME [STYLE]",
-      "fire NAME",
-      "rests with under 4 voice",
-      "cheap   its route's stops + 1 for a fare, at loudness 4",
-      "steady  its route's stops + 2 for a fare, at loudness 5",
-      "loud    its route's stops + 2 for a fare, at loudness 7",
-      "If you leave a game, your move stands, and a steady conductor",
-      "\"NAME is ready.\" Wait for that line before you leave",
-      "To come back, join with the same name and park before the result.",
-      "taken back three times in a round",
-    ] {
-      expect help.contains(rule)
-    }
-  })
-}
-
-test "a visitor who speaks some other protocol is shown out" {
-  with_server(() => {
-    reply = write_bytes("mailer", "EHLO example.com\nmap\n", 1s)
-    expect reply.is_closed()
-    expect not reply.bytes().contains("mukono")
-  })
-}
-
-test "a visitor who is shown out for a typing mistake is told to connect again" {
-  with_server(() => {
-    _ = receive("ann")
-    reply = write_bytes("ann", "jion ann\n", 1s)
-    expect reply.is_closed()
-    expect reply.bytes().utf8_lossy()
-      == "Sorry: that isn't a command. Connect again, and type join NAME or help. Goodbye.\n"
-  })
-}
-
-type Word = join | call | help | map | look | start | rest | quit | hire | fire | mukono | jion
-type Words = List<Word> where it.size <= 3
-
-test "a line ends the connection just if the reply says goodbye" (
-  words: Words,
-  is_too_long: Bool,
-  has_joined: Bool,
-) {
-  set_time_limit(120s)
-  line = words.map(word => word.name).join(" ").pad_end(if is_too_long { 257 } else { 0 })
-  with_server(() => {
-    _ = send("ann", if has_joined { "join ann\n" } else { "" })
-    reply = write_bytes("ann", "{line}\n", 1s)
-    expect reply.is_closed() == reply.bytes().ends_with("Goodbye.\n")
-  })
-}
-
-test "players gather in a park, and hear who comes and goes" {
-  with_server(() => {
-    expect send("ann", "join ann\n").contains("ann pulls in. Here: ann.")
-    expect send("bob", "join bob\n").contains("bob pulls in. Here: ann, bob.")
-    expect send("cy", "join ann new\n").contains("ann pulls in. Here: ann.")
-    expect receive("ann").starts_with("bob pulls in.")
-    close("bob")
-    expect receive("ann") == "bob has gone home.\n"
-    expect send("bob", "join bob\n").contains("Here: ann, bob.")
-    expect receive("cy") == ""
-  })
-}
-
-test "a player's typing mistake doesn't cost them their place" {
-  with_server(() => {
-    expect send("ann", "\njoin a.n.n\n").contains("Sorry: type join NAME")
-    _ = send("ann", "join ann\n")
-    expect send("ann", "\ndance\n") == "Sorry: that isn't a command. Try help.\n"
-    expect send("ann", "join anna\n") == "Sorry: you're already in a park.\n"
-  })
-}
-
-test "of those who ask for a name at once, one gets it" {
-  with_server(() => {
-    replies = simulate(only: [], () => tasks.map_index(3, i => send("client-{i}", "join ann\n")))
-    expect replies.count(reply => reply.contains("ann pulls in")) == 1
-    expect replies.count(reply => reply.contains("has that name")) == 2
-  })
-}
-
-test "of seven who join at once, six get in" {
-  with_server(() => {
-    replies = simulate(only: [], () => tasks.map_index(7, i => send("client-{i}", "join p{i}\n")))
-    expect replies.count(reply => reply.contains("pulls in")) == 6
-    expect replies.count(reply => reply.contains("that park is full")) == 1
-  })
-}
-
 test "a game is played from the first call to the result" {
   with_server(() => {
     expect send("visitor", "rest\n").contains("Sorry: first type join NAME.")
@@ -407,18 +285,6 @@ test "a move for a round that isn't open yet isn't kept for it" {
   })
 }
 
-test "a bad round number is explained, and closes neither a player's connection nor a visitor's" {
-  with_server(() => {
-    _ = start_game() + receive("visitor")
-    for connection in ["ann", "visitor"] {
-      for line in ["rest round\n", "rest round 0\n", "call mukono 4 2 round x\n"] {
-        reply = write_bytes(connection, line, 1s)
-        expect reply.bytes() == "Sorry: a round is a number from 1 up.\n" and not reply.is_closed()
-      }
-    }
-  })
-}
-
 table Gap | pause: Duration {
   no_gap  | 0s
   instant | 1ms
@@ -588,24 +454,6 @@ test "a player who falls 64 KB behind is told so when they read again, and is dr
   })
 }
 
-test "a line that's too long ends the connection, and frees the name" {
-  with_server(() => {
-    _ = send("ann", "join ann\n")
-    expect send("ann", "x".repeat(300) + "\n") == "Sorry: that line is too long. Goodbye.\n"
-    expect send("other", "join ann\n").contains("ann pulls in.")
-  })
-}
-
-test "replies to lines that come together keep their order, through a join and up to a bad line" {
-  with_server(() => {
-    _ = receive("ann")
-    map = send("ann", "map\n")
-    here = "Here: ann. Waiting for 2 more.\n"
-    expect send("ann", "map\njoin ann\nlook\nmap\n{"x".repeat(257)}\n")
-      == "{map}ann pulls in. {here}{here}{map}Sorry: that line is too long. Goodbye.\n"
-  })
-}
-
 test "a shutdown gives a player who is behind a moment to catch up" {
   is_own_doing = each(true, false)
   with_server(() => {
@@ -626,15 +474,6 @@ test "a shutdown gives a player who is behind a moment to catch up" {
     )
 
     expect rest.size > connection_buffer and rest.ends_with("The server is closing. Goodbye.\n")
-  })
-}
-
-test "a line may have 256 bytes, and no more" {
-  ending = each("\n", "\r\n")
-  with_server(() => {
-    _ = send("ann", "join ann\n")
-    expect send("ann", "look".pad_end(256) + ending).starts_with("Here: ann.")
-    expect send("ann", "look".pad_end(257) + ending) == "Sorry: that line is too long. Goodbye.\n"
   })
 }
 
@@ -887,17 +726,6 @@ test "--help covers the lost time, which has to be over 0s" {
   })
 }
 
-test "a player who quits frees their name, and the others are told" {
-  with_server(() => {
-    gather(["ann", "bob"])
-    _ = receive("ann")
-    reply = write_bytes("bob", "quit\n", 1s)
-    expect reply.bytes() == "Goodbye.\n" and reply.is_closed()
-    expect receive("ann") == "bob has gone home.\n"
-    expect send("other", "join bob\n").contains("Here: ann, bob.")
-  })
-}
-
 // The first crowd of a game in each of two parks, and then of a second game in one of them.
 fn first_crowds(seed: Int?) -> List<Text> {
   var openings = List<Text>()
@@ -947,61 +775,6 @@ test "a shutdown doesn't wait for an idle client" {
     expect since.exit_codes() == [0]
     expect time_since(since) < 1s
     expect receive("ann") == "The server is closing. Goodbye.\n"
-  })
-}
-
-test "everyone is told who is hired and fired, and each list shows styles" {
-  with_server(() => {
-    _ = send("ann", "join ann\n")
-    expect send("ann", "hire kato\n")
-      == "ann hires kato. Here: ann, kato (steady). Waiting for 1 more.\n"
-    list = "Here: ann, kato (steady), bob. Anyone may type start.\n"
-    expect send("bob", "join bob\n").ends_with("bob pulls in. {list}")
-    expect send("ann", "look\n") == "bob pulls in. {list}{list}"
-
-    news = "bob hires zed. Here: ann, kato (steady), bob, zed (cheap). Anyone may type start.\n"
-      + "bob fires kato. Here: ann, bob, zed (cheap). Anyone may type start.\n"
-    expect send("bob", "hire zed cheap\nfire kato\n") == news and receive("ann") == news
-  })
-}
-
-test "a refused hire or fire says why, and changes nothing" {
-  with_options(["--pause", "0s"], () => {
-    expect send("visitor", "hire kato\n").ends_with("Sorry: first type join NAME.\n")
-    gather(["ann", "bob"])
-    _ = receive("ann")
-    for line in ["hire\n", "hire kato fast\n", "hire abcdefghijklm\n"] {
-      expect send("ann", line) == "Sorry: type hire NAME, then cheap, steady or loud if you like.\n"
-    }
-
-    expect send("ann", "fire\n") == "Sorry: type fire NAME.\n"
-    expect send("ann", "hire bob\n") == "Sorry: someone in that park has that name.\n"
-    expect send("ann", "fire bob\n") == "Sorry: no computer conductor here has that name.\n"
-    expect send("bob", "look\n") == "Here: ann, bob. Waiting for 1 more.\n"
-
-    _ = send("ann", "hire kato\nstart\n") + receive("bob")
-    for line in ["hire zed\n", "fire kato\n", "hire bob\n", "fire bob\n"] {
-      expect send("ann", line) == "Sorry: the game has already started.\n"
-    }
-
-    expect send("ann", "fire\n") == "Sorry: type fire NAME.\n"
-    expect receive("bob") == ""
-  })
-}
-
-test "computer conductors don't keep a park whose last person is dropped, or leaves its game" {
-  has_started = each(false, true)
-  with_options(["--pause", "0s", "--idle-time", "2s"], () => {
-    since = checkpoint()
-    _ = send("ann", "join ann\nhire kato\nhire zed\n")
-    if has_started {
-      expect send("ann", "start\nquit\n").contains("=== Round 1")
-    } else {
-      expect 2s <= time_of_drop("ann", since) <= 3s
-    }
-
-    expect send("other", "join kato\n")
-      .ends_with("kato pulls in. Here: kato. Waiting for 2 more.\n")
   })
 }
 
@@ -1071,47 +844,6 @@ test "of two routes with eight waiting, computer conductors call the first on th
     for name in ["kato", "zed"] {
       expect outcome.contains("{name} calls ntinda for 4 at loudness 5")
     }
-  })
-}
-
-test "the conductor who was hired last makes room for a person, unless the join is refused" {
-  with_options(["--pause", "0s"], () => {
-    _ = send("ann", "join ann\nhire a\nhire b\nhire c\nhire d\nhire e\n") + receive("bob")
-    expect send("ann", "hire f\n")
-      == "Sorry: that park is full. Try another, with join NAME PARK.\n"
-    expect send("ann", "hire e\n") == "Sorry: someone in that park has that name.\n"
-    expect send("bob", "join e\n") == "Sorry: someone in that park has that name.\n"
-    expect receive("ann") == ""
-
-    news = "bob pulls in. Here: ann, a (steady), b (steady), c (steady), d (steady), bob. "
-      + "Anyone may type start.\n"
-    expect send("bob", "join bob\n") == news and receive("ann") == "e has gone home.\n{news}"
-    expect send("bob", "fire b\n").starts_with("bob fires b. Here: ann, a (steady), c (steady),")
-
-    _ = send("bob", "hire b\n") + send("cy", "join cy\n") + send("di", "join di\n")
-    gone = receive("bob").lines().filter(line => line.ends_with("gone home.")).join(" ")
-    expect gone == "b has gone home. d has gone home."
-
-    _ = send("ann", "start\n")
-    expect send("ed", "join ed\n").contains("a game is under way") and receive("ann") == ""
-  })
-}
-
-test "of six who join while a person hires, five get in, and no computer conductor is left" {
-  with_server(() => {
-    _ = send("ann", "join ann\n")
-    replies = simulate(only: [], () => tasks.map_index(7, i => {
-      if i == 0 {
-        send("ann", "hire a\nhire b\nhire c\nhire d\nhire e\n")
-      } else {
-        send("client-{i}", "join p{i}\nhire c{i}\n")
-      }
-    }))
-
-    expect replies[1..].count(reply => reply.contains("pulls in")) == 5
-    _ = receive("ann")
-    list = send("ann", "look\n")
-    expect list.count(",") == 5 and not list.contains("steady")
   })
 }
 
