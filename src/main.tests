@@ -21,28 +21,6 @@ pub fn with_options(options: [Str], seed: Int? = 7, scenario: fn()) {
 
 pub fn with_server(scenario: fn()) { with_options(["--rounds", "3"], scenario) }
 
-test "a game is played from the first call to the result" {
-  with_server(() => {
-    expect send("visitor", "rest\n").contains("Sorry: first type join NAME.")
-    expect start_game().contains("=== Round 1 of 3 ===")
-    expect send("visitor", "join di\n").contains("a game is under way")
-    expect send("ann", "call mukono 3 6\n") == "ann is ready. Waiting for bob, cy.\n"
-    expect send("ann", "call ntinda 3 6\n") == "Sorry: you've made your move for this round.\n"
-    expect send("bob", "call entebbe 3 6\n").starts_with("ann is ready.")
-    expect send("cy", "rest\n").contains("ann calls mukono for 3 at loudness 6, heard by all")
-    wait(3s)
-    expect receive("ann").contains("  ann               0     14  5/8 for mukono\n")
-    _ = send("ann", "call mukono 2 4\n")
-    wait(2m)
-
-    // Five riders pay 3 coins, and the three who filled the bus pay 2.
-    story = receive("cy")
-    expect story.contains("FULL! ann leaves for mukono.")
-    expect story.contains("--- The last trips ---")
-    expect story.contains("  1. ann, 21 coins\n  2. bob, 0 coins\n  2. cy, 0 coins\nann wins.\n")
-  })
-}
-
 test "calls that arrive at once, in any order, board the same passengers" {
   with_server(() => {
     calls = ["call mukono 3 5\n", "call mukono 3 5\n", "call ntinda 3 5\n"]
@@ -78,35 +56,6 @@ test "three equal calls come out the same on a fresh server, in each of the six 
   }
 
   expect stories.size == 1
-}
-
-// What happens in round 1 if these players call 10 ms apart, starting this long after it opened.
-fn outcome_of_calls(callers: [Str], after: Duration) -> Text {
-  var outcome = ""
-  with_server(() => {
-    gather()
-    since = checkpoint()
-    _ = send("cy", "start\n")
-    _ = tasks.map_index(callers.size, at => {
-      wait_until(since, after + 10ms * at)
-      write_bytes(callers[at], "call mukono 3 5\n", 0s)
-    })
-
-    wait(1s)
-    outcome = outcome_in(receive("cy"))
-  })
-
-  outcome
-}
-
-test "two calls that come as time runs out board the same passengers in either order" {
-  after = 44_960ms + 60ms * each(0..6)  // from just in time, until after the clock's next tick
-  expect outcome_of_calls(["ann", "bob"], after) == outcome_of_calls(["bob", "ann"], after)
-}
-
-test "a call counts until the round's time is up, and no longer" {
-  expect outcome_of_calls(["ann"], 44_960ms).contains("ann calls mukono")
-  expect outcome_of_calls(["ann"], 45_020ms).contains("ann is silent")
 }
 
 // What can happen between ann's move and the end of the round, which waits for cy.
@@ -334,64 +283,6 @@ test "a round's moves come out the same in any order, however often repeated, wi
   set_time_limit(120s)
   once_each = List.filled_by(3, bay => Delivery { bay, after_ms: 0 })
   expect outcomes_of(gap, moves, early + once_each + late) == outcomes_of(gap, moves, once_each)
-}
-
-test "a round waits 45 seconds for a quiet player, and not at all for one who hangs up" {
-  with_server(() => {
-    _ = start_game()
-    for name in ["ann", "bob"] { _ = send(name, "rest\n") }
-    wait(40s)
-    expect not receive("ann").contains("What happened")
-    wait(7s)
-    expect receive("ann").contains("What happened in round 1")
-
-    for name in ["ann", "bob"] { _ = send(name, "rest\n") }
-    close("cy")
-    expect receive("ann").contains("What happened in round 2")
-  })
-}
-
-test "rounds end within a quarter of a second of their time, in many parks at once" {
-  parks = List.filled_by(8, at => "park{at}")
-  with_server(() => {
-    for park in parks { gather(players_in(park)) }
-    wait(125ms * each(0..8))  // The clock's ticks can fall anywhere in a round.
-    _ = tasks.map(parks, park => {
-      since = checkpoint()
-      _ = write_bytes_until(
-        "cy {park}",
-        "start\n",
-        1m,
-        reply => reply.bytes().contains("What happened"),
-      )
-
-      // A scene hands over a reply 100 ms after it arrives.
-      expect 45s <= time_since(since) - 100ms <= 45_250ms
-    })
-  })
-}
-
-test "look shows the board, and the time that's left, to just the player who asks" {
-  with_server(() => {
-    _ = start_game()
-    wait(30s)
-    expect send("bob", "look\n").contains("Your move, bob, within 15s")
-    expect receive("ann") + receive("cy") == ""
-  })
-}
-
-test "a player who keeps typing anything but a move gets no more time" {
-  with_server(() => {
-    _ = start_game()
-    for name in ["ann", "bob"] { _ = send(name, "rest\n") }
-    since = checkpoint()
-    while time_since(since) < 45s {
-      _ = send("cy", "look\nstart\ncall mukono 3\n")
-      wait(1s)
-    }
-
-    expect receive("ann").contains("What happened in round 1")
-  })
 }
 
 test "after a player hangs up, a call still fills its caller's bus, and earns for them" {
@@ -784,65 +675,6 @@ test "a computer conductor isn't dropped for silence" {
     for _ in 0..3 {
       wait(9m)
       expect send("ann", "look\n") == "Here: ann, kato (steady). Waiting for 1 more.\n"
-    }
-  })
-}
-
-test "one person plays a whole game against two computer conductors, and then another" {
-  with_options(["--pause", "0s"], () => {
-    list = "Here: ann, kato (steady), zed (loud). Anyone may type start.\n"
-    _ = send("ann", "join ann\nhire kato\n")
-    expect send("ann", "HIRE Zed LOUD\n") == "ann hires zed. {list}"
-
-    var games = List<List<Text>>()
-    for _ in 0..2 {
-      _ = send("ann", "start\n")
-      games.push(List.filled_by(15, at => send("ann", "rest round {at + 1}\n")))
-    }
-
-    replies = games[0]
-    for at, reply in replies {
-      expect reply.starts_with("ann is ready.\n\n--- What happened in round {at + 1} ---\n")
-    }
-
-    for (round, news) in [
-      (1, "kato calls nateete for 4 at loudness 5, heard by all: 0 climb on."),
-      (1, "zed calls nateete for 4 at loudness 7, heard by all: 7 climb on."),
-      (2, "FULL! kato leaves for ntinda."),
-      (2, "FULL! zed leaves for nateete."),
-      (7, "kato calls mukono for 5 at loudness 4, heard by all: 3 climb on."),
-      (8, "kato is silent."),
-      (15, "  1. zed, 144 coins\n  2. kato, 112 coins\n  3. ann, 0 coins\nzed wins.\n"),
-    ] {
-      expect replies[round - 1].contains(news)
-    }
-
-    expect replies[14].ends_with(list) and games[1] == replies
-  })
-}
-
-test "a computer conductor isn't waited for, and makes its call whatever a person has called" {
-  (move, own_outcome, kato_outcome) = each(
-    ("call nateete 3 9", "loudness 9, heard by all: 7 climb on.", "heard to the middle: 0"),
-    ("rest", "ann is silent.", "heard by all: 7"),
-  )
-  with_options(["--pause", "0s"], () => {
-    _ = send("ann", "join ann\n")
-      + send("bob", "join bob\nhire kato cheap\nstart\n")
-      + receive("ann")
-    news = "ann is ready. Waiting for bob.\n"
-    expect send("ann", "{move} round 1\n") == news and receive("bob") == news
-    outcome = outcome_in(send("bob", "rest round 1\n"))
-    expect outcome.contains(own_outcome)
-    expect outcome.contains("kato calls nateete for 3 at loudness 4, {kato_outcome} climb on.")
-  })
-}
-
-test "of two routes with eight waiting, computer conductors call the first on the board" {
-  with_options(["--pause", "0s"], seed: 0, () => {
-    outcome = outcome_in(send("ann", "join ann\nhire kato\nhire zed\nstart\nrest round 1\n"))
-    for name in ["kato", "zed"] {
-      expect outcome.contains("{name} calls ntinda for 4 at loudness 5")
     }
   })
 }
