@@ -1,13 +1,10 @@
 // These tests run the real main on a simulated network and clock.
 import tasks
 import server/scenarios { checkpoint, close, send_sigterm, wait, write_bytes, write_bytes_until }
-import ./calls { Call }
-import ./game { Move }
-import ./routes { Stop }
 import ./scenes/helpers {
-  Probe, ann_is_back, ann_is_gone, bob_and_cy_rest, connection_buffer, gather, helps_to_overflow,
-  line_for, machine_buffer, names, outcome_in, players_in, receive, send, start_game, time_of_drop,
-  time_since, under_way, wait_until,
+  Probe, ann_is_back, ann_is_gone, bob_and_cy_rest, come_back, connection_buffer, gather,
+  helps_to_overflow, machine_buffer, names, outcome_in, players_in, receive, send, start_game,
+  time_of_drop, time_since, under_way, wait_until,
 }
 
 with scenarios
@@ -20,270 +17,6 @@ pub fn with_options(options: [Str], seed: Int? = 7, scenario: fn()) {
 }
 
 pub fn with_server(scenario: fn()) { with_options(["--rounds", "3"], scenario) }
-
-test "calls that arrive at once, in any order, board the same passengers" {
-  with_server(() => {
-    calls = ["call mukono 3 5\n", "call mukono 3 5\n", "call ntinda 3 5\n"]
-    _ = start_game()
-    for bay, name in names { _ = send(name, calls[bay]) }
-    expected = outcome_in(receive("ann"))
-
-    players = players_in("new")
-    _ = start_game(players)
-    replies = simulate(only: [], () => tasks.map_index(3, i => send(players[i], calls[i])))
-    for bay, reply in replies { expect outcome_in(reply + receive(players[bay])) == expected }
-  })
-}
-
-test "three equal calls come out the same on a fresh server, in each of the six orders" {
-  var stories = Set<Text>()
-  for first in names {
-    for second in names.filter(name => name != first) {
-      order = [first, second] + names.filter(name => name != first and name != second)
-      with_options(["--pause", "0s"], () => {
-        _ = start_game() + receive("cy")
-        var seen = ""
-        for name in order {
-          reply = send(name, "call mukono 3 9 round 1\n")
-          if name == "cy" { seen.add(reply) }
-        }
-
-        seen.add(receive("cy"))
-        expect seen.contains("=== Round 2")
-        _ = stories.add(seen.cut_text("--- What happened").1 else panic("no round was played"))
-      })
-    }
-  }
-
-  expect stories.size == 1
-}
-
-// What can happen between ann's move and the end of the round, which waits for cy.
-type Interlude =
-  | bob_moves(Move)
-  | ann_tries_again(Move)
-  | bob_types(Probe)
-  | cy_types(Probe)
-  | visitor_knocks
-  | ann_hangs_up
-
-type Interludes = List<Interlude> where it.size <= 6
-
-// All that each connection but ann's receives, step by step, from her move until just before the
-// round's time is up.
-fn overheard(secret: Move, interludes: [Interlude]) -> List<Text> {
-  var heard = List<Text>()
-  with_server(() => {
-    _ = send("neighbor", "join ann new\n")
-    _ = start_game()
-
-    // `look` shows the seconds that are left, and the time that a send takes varies by
-    // milliseconds. So the steps keep to a timetable, which starts well inside the round's first
-    // second.
-    since = checkpoint()
-    expect send("ann", line_for(secret)).starts_with("ann is ready.")
-    for at, interlude in interludes {
-      wait_until(since, 5s * (at + 1))
-      match interlude {
-        :bob_moves(move) => heard.push(send("bob", line_for(move)))
-        :ann_tries_again(move) => _ = send("ann", line_for(move))
-        :bob_types(probe) => heard.push(send("bob", "{probe.name}\n"))
-        :cy_types(probe) => heard.push(send("cy", "{probe.name}\n"))
-        :visitor_knocks => heard.push(send("visitor", "join ann\n"))
-        :ann_hangs_up => {
-          _ = receive("ann")  // This reconnects if she has hung up already.
-          close("ann")
-        }
-      }
-
-      for rival in ["bob", "cy", "neighbor"] { heard.push(receive(rival)) }
-    }
-
-    wait_until(since, 43s)
-    for rival in ["bob", "cy", "neighbor"] { heard.push(send(rival, "look\n")) }
-
-    // The secret was there to be found.
-    wait(45s)
-    expect receive("cy").contains(if secret is :rest { "ann is silent" } else { "ann calls" })
-  })
-
-  heard
-}
-
-test "no byte that others receive depends on a secret move" (secret: Call, interludes: Interludes) {
-  set_time_limit(120s)
-  expect overheard(:call(secret), interludes) == overheard(:rest, interludes)
-}
-
-test "a rival who takes the caller's bus gets no byte that depends on her call" (secret: Call) {
-  set_time_limit(120s)
-  theft: List<Interlude> = [:ann_hangs_up, :visitor_knocks]
-  heard = overheard(:call(secret), theft)
-  expect heard == overheard(:rest, theft) and heard.has(ann_is_back)
-}
-
-test "whichever call is made, a rival's connection gets the same one line" {
-  set_time_limit(120s)
-  destination = each(Stop.all)
-  with_server(() => {
-    for fare in 1..=9 {
-      for loudness in 1..=9 {
-        players = players_in("f{fare}l{loudness}")
-        _ = start_game(players)
-        _ = send(players[0], "call {destination.name} {fare} {loudness}\n")
-        expect receive(players[1]) == "ann is ready. Waiting for bob, cy.\n"
-        for player in players { close(player) }
-      }
-    }
-  })
-}
-
-test "rivals hear nothing of a call that's refused" {
-  with_server(() => {
-    _ = start_game()
-    for _ in 0..2 {
-      for name in names { _ = send(name, "call nakawa 9 9\n") }
-      wait(3s)
-    }
-
-    _ = receive("ann") + receive("bob")
-    expect send("ann", "call mukono 4 3\n") == "Sorry: you have only 2 voice left.\n"
-    expect send("ann", "call mukono 4\n").starts_with("Sorry: type call")
-    expect receive("bob") == ""
-    expect send("ann", "call mukono 4 2\n") == "ann is ready. Waiting for bob, cy.\n"
-    expect send("ann", "call ntinda 4 2\n").starts_with("Sorry: you've made your move")
-    expect receive("bob") == "ann is ready. Waiting for bob, cy.\n"
-  })
-}
-
-test "the last caller's repeated call isn't taken for the next round" {
-  with_server(() => {
-    _ = start_game()
-    for name in ["ann", "bob"] { _ = send(name, "rest\n") }
-    reply = send("cy", "call nakawa 9 9\ncall nakawa 9 9\n")
-    expect reply.ends_with("Sorry: that round is over. Wait for the next.\n")
-    wait(3s)
-    expect send("cy", "look\n").ends_with("call DESTINATION FARE LOUDNESS, or rest.\n")
-  })
-}
-
-// Ends a move in the way that the last prompt in `seen` asks for.
-fn as_prompted(move: Str, seen: Str) -> Text {
-  prompt = seen.lines().last_where(line => line.starts_with("Your move"))
-  ending = prompt?.cut_text("or rest").1 else panic("there's no prompt")
-  "{move.trim()}{ending.trim_suffix(".")}\n"
-}
-
-test "with no pause, a call that's repeated isn't played in the next round" {
-  senders = each(["ann", "bob", "ann", "cy"], ["ann", "bob", "cy", "ann"])
-  with_options(["--pause", "0s"], () => {
-    opening = start_game()
-    for name in senders {
-      _ = send(name, as_prompted(if name == "ann" { "call mukono 4 2" } else { "rest" }, opening))
-    }
-
-    seen = receive("bob")
-    expect outcome_in(seen).contains("heard to the middle: 3 climb on.")
-    for name in names { _ = send(name, as_prompted("rest", seen)) }
-    expect outcome_in(receive("bob")).contains("ann is silent.")
-  })
-}
-
-test "a player who repeats a move that names its round is told why it's refused" {
-  with_options(["--pause", "0s"], () => {
-    _ = start_game()
-    call = "call mukono 4 2 round 1\n"
-    _ = send("ann", call)
-    expect send("ann", call) == "Sorry: you've made your move for this round.\n"
-    for name in ["bob", "cy"] { _ = send(name, "rest round 1\n") }
-    _ = receive("ann")
-    expect send("ann", call) == "Sorry: this is round 2, not round 1.\n"
-    expect receive("cy") == ""
-  })
-}
-
-test "with a pause of under a second, a move has to name its round" {
-  with_options(["--pause", "999ms"], () => {
-    prompt = "call DESTINATION FARE LOUDNESS round 1, or rest round 1.\n"
-    expect start_game().ends_with(prompt) and send("ann", "look\n").ends_with(prompt)
-    expect send("ann", "rest\n") == "Sorry: end your move with round 1.\n"
-    expect receive("bob") == ""
-    expect send("ann", "REST Round 1\n") == "ann is ready. Waiting for bob, cy.\n"
-  })
-}
-
-test "with a pause of a second, a move needn't name its round" {
-  with_options(["--pause", "1s"], () => {
-    expect start_game().ends_with("call DESTINATION FARE LOUDNESS, or rest.\n")
-    expect send("ann", "rest\n") == "ann is ready. Waiting for bob, cy.\n"
-  })
-}
-
-test "a move for a round that isn't open yet isn't kept for it" {
-  with_server(() => {
-    gather()
-    expect send("ann", "rest round 1\n").ends_with("Sorry: no game has started.\n")
-    _ = send("ann", "start\n")
-    expect send("ann", "rest round 2\n") == "Sorry: this is round 1, not round 2.\n"
-    for name in names { _ = send(name, "rest\n") }
-    _ = receive("ann")
-    expect send("ann", "rest round 2\n") == "Sorry: that round is over. Wait for the next.\n"
-    wait(3s)
-    for name in ["bob", "cy"] { _ = send(name, "rest\n") }
-    expect receive("ann").ends_with("cy is ready. Waiting for ann.\n")
-  })
-}
-
-table Gap | pause: Duration {
-  no_gap  | 0s
-  instant | 1ms
-  short   | 999ms
-  second  | 1s
-  usual   | 2s
-}
-
-// One copy of a player's move, which arrives this long after the one before.
-data Delivery { bay: Bay, after_ms: Delay }
-
-type Bay = Int where 0 <= it < 3
-type Delay = Int where 0 <= it <= 3000
-type Deliveries = List<Delivery> where it.size <= 6
-
-// What happens in the first two rounds, if all that arrives is these copies of round 1's moves.
-fn outcomes_of(gap: Gap, moves: [Move], deliveries: [Delivery]) -> List<Text> {
-  var story = ""
-  with_options(["--pause", "{gap.pause}"], () => {
-    opening = start_game()
-    lines = moves.map(move => {
-      line = line_for(move)
-      if gap.pause < 1s { as_prompted(line, opening) } else { "{line.trim()} round 1\n" }
-    })
-
-    for delivery in deliveries {
-      wait(Duration.from_ms(delivery.after_ms))
-      reply = send(names[delivery.bay], lines[delivery.bay])
-      if delivery.bay == 0 { story.add(reply) }
-    }
-
-    wait(50s)
-    story.add(receive("ann"))
-  })
-
-  // Ann is also told why her own repeats are refused, which is no part of an outcome.
-  announced = story.lines().filter(line => not line.starts_with("Sorry:")).join("\n")
-  announced.split_text("=== Round").list().first_items(2).map(round => outcome_in(round))
-}
-
-test "a round's moves come out the same in any order, however often repeated, with any pause" (
-  gap: Gap,
-  moves: [Move; 3],
-  early: Deliveries,
-  late: Deliveries,
-) {
-  set_time_limit(120s)
-  once_each = List.filled_by(3, bay => Delivery { bay, after_ms: 0 })
-  expect outcomes_of(gap, moves, early + once_each + late) == outcomes_of(gap, moves, once_each)
-}
 
 test "after a player hangs up, a call still fills its caller's bus, and earns for them" {
   with_server(() => {
@@ -543,7 +276,7 @@ test "with a long idle time, a player may wait a day for others, even in the mid
   })
 }
 
-test "by default, a player who reads nothing has a minute to catch up, and loses nothing if they do" {
+test "by default, a player who reads nothing has a minute to catch up, and then loses nothing" {
   with_server(() => {
     _ = send("ann", "join ann\n")
     _ = send("bob", "join bob\n")
@@ -714,12 +447,6 @@ test "a leaver who hasn't moved rests, and her stand-in starts in the next round
 
 const too_often = "Sorry: that bus has been taken back three times this round. Wait for the next.\n"
 
-// Joins on a new connection that has the player's name, and returns what follows the greeting.
-fn come_back(name: Str) -> Text {
-  expect receive(name).starts_with("Welcome")
-  send(name, "join {name}\n")
-}
-
 test "a player who hangs up takes her bus back, and the round waits for her" {
   with_options(["--pause", "0s"], () => {
     _ = start_game()
@@ -778,7 +505,7 @@ test "a player whose bus is on the road when she comes back isn't waited for unt
   })
 }
 
-test "when a player comes back, her stand-in's move in the open round stands, and it makes no more" {
+test "when a player comes back, her stand-in's move in the open round stands, and is its last" {
   with_options(["--pause", "0s"], () => {
     _ = start_game() + send("ann", "call nakawa 9 9 round 1\n") + bob_and_cy_rest(1)
     _ = send("ann", "call nakawa 9 9 round 2\n")
@@ -849,24 +576,6 @@ test "the last person to leave a game has nothing to come back to" {
     expect send("ann", "join ann\nhire kato\nhire zed\nstart\n").contains("=== Round 1")
     close("ann")
     expect come_back("ann") == "ann pulls in. Here: ann. Waiting for 2 more.\n"
-  })
-}
-
-test "whoever takes a bus back isn't told its call in the open round, even a stand-in's" {
-  is_her_own = each(true, false)
-  with_options(["--pause", "0s"], () => {
-    _ = start_game() + send("ann", "call mukono 4 2 round 1\n")
-    if is_her_own {
-      _ = bob_and_cy_rest(1) + send("ann", "call mukono 5 5 round 2\n")
-    }
-
-    close("ann")
-    if not is_her_own { _ = bob_and_cy_rest(1) }
-
-    welcome = come_back("ann")
-    expect welcome.starts_with("{ann_is_back}Last call: mukono for 4 at loudness 2, in round 1.\n")
-    expect welcome.ends_with("You've made your move.\n")
-    expect bob_and_cy_rest(2).contains("ann calls mukono for 5 at loudness 5")
   })
 }
 

@@ -48,6 +48,12 @@ pub fn start_game(players: [Text] = names) -> Text {
   opening
 }
 
+// Joins on a new connection that has the player's name, and returns what follows the greeting.
+pub fn come_back(name: Str) -> Text {
+  expect receive(name).starts_with("Welcome")
+  send(name, "join {name}\n")
+}
+
 pub fn line_for(move: Move) -> Text {
   :call(call) = move else return "rest\n"
   "call {call.destination.name} {call.fare} {call.loudness}\n"
