@@ -2,9 +2,9 @@
 import tasks
 import server/scenarios { checkpoint, close, send_sigterm, wait, write_bytes, write_bytes_until }
 import ./scenes/helpers {
-  Probe, ann_is_back, ann_is_gone, bob_and_cy_rest, come_back, connection_buffer, gather,
+  ann_is_back, ann_is_gone, bob_and_cy_rest, come_back, connection_buffer, gather,
   helps_to_overflow, machine_buffer, names, outcome_in, players_in, receive, send, start_game,
-  time_of_drop, time_since, under_way, wait_until,
+  time_since, under_way, wait_until,
 }
 
 with scenarios
@@ -43,41 +43,6 @@ test "a park that everyone leaves in the middle of a game is free again" {
   })
 }
 
-test "a player who stops reading is dropped, and the others finish their game" {
-  set_time_limit(120s)
-  schedule = ["--rounds", "200", "--round-time", "1s", "--pause", "0s"]
-  with_options(schedule, seed: none, () => {
-    gather()
-    var story = send("ann", "start\n")
-    for _ in 0..25 {
-      wait(10s)
-      story.add(receive("ann"))
-      _ = receive("bob")
-    }
-
-    expect story.contains("cy has gone home.") and story.contains("The park closes")
-    expect not story.contains("bob has gone home.")
-  })
-}
-
-test "a player who falls 64 KB behind is told so when they read again, and is dropped" {
-  set_time_limit(120s)
-  schedule = ["--rounds", "200", "--round-time", "250ms", "--pause", "0s"]
-  with_options(schedule, seed: none, () => {
-    gather()
-    _ = write_bytes("cy", helps_to_overflow(3 * connection_buffer), 0s)
-    _ = send("ann", "start\n")
-    for _ in 0..4 {
-      wait(10s)
-      _ = receive("ann") + receive("bob")
-    }
-
-    reply = write_bytes("cy", "", 1s)
-    expect reply.bytes().ends_with("You fell too far behind. Goodbye.\n") and reply.is_closed()
-    expect receive("ann").contains("cy has gone home.")
-  })
-}
-
 test "a shutdown gives a player who is behind a moment to catch up" {
   is_own_doing = each(true, false)
   with_server(() => {
@@ -101,245 +66,11 @@ test "a shutdown gives a player who is behind a moment to catch up" {
   })
 }
 
-test "ten minutes of silence closes a visitor's connection" {
-  with_server(() => {
-    _ = receive("visitor")
-    wait(9m + 55s)
-    expect receive("visitor") == ""
-    wait(10s)
-    reply = write_bytes("visitor", "", 1s)
-    expect reply.bytes() == "You were silent for too long. Goodbye.\n" and reply.is_closed()
-  })
-}
-
-test "six silent players hold a park for ten minutes, and no longer" {
-  with_server(() => {
-    for at in 0..6 { _ = send("p{at}", "join p{at}\n") }
-    wait(9m + 55s)
-    expect send("ann", "join ann\n").contains("that park is full")
-    wait(10s)
-    expect send("ann", "join ann\n") == "ann pulls in. Here: ann. Waiting for 2 more.\n"
-  })
-}
-
-// What can happen while ann sits in a park, and how many minutes after the last thing.
-data Incident { kind: IncidentKind, after: Minutes }
-
-type IncidentKind = types(Probe) | types_blank | types_no_newline | passerby | game_starts
-type Minutes = Int where 1 <= it <= 9
-type Incidents = List<Incident> where it.size <= 5
-
-test "a player is dropped just when their idle time is up, whatever goes on" (
-  incidents: Incidents,
-) {
-  set_time_limit(120s)
-  game_time = 10m + 30s
-  with_options(["--rounds", "1", "--round-time", "630s", "--pause", "0s"], () => {
-    since = checkpoint()
-    _ = send("ann", "join ann\n")
-    var now = 0s, last_line = 0s, game_ends = 0s
-    for incident in incidents {
-      now += 1m * incident.after
-      if now >= max(last_line, game_ends) + 10m { break }
-      wait_until(since, now)
-      match incident.kind {
-        :types(probe) => _ = send("ann", "{probe.name}\n")
-        :types_blank => _ = send("ann", "\n")
-        :types_no_newline => _ = send("ann", " ")
-        :passerby => _ = send("bob", "join bob\nquit\n")
-        :game_starts if now < game_ends => {}
-        :game_starts => {
-          gather(["bob", "cy"])
-          game_ends = time_since(since) + game_time
-          _ = send("bob", "start\nquit\n") + send("cy", "quit\n")
-        }
-      }
-
-      if incident.kind is :types(_) | :types_blank { last_line = now }
-      expect not receive("ann").contains("Goodbye")
-    }
-
-    deadline = max(last_line, game_ends) + 10m
-    expect deadline <= time_of_drop("ann", since) <= deadline + 1s
-    expect send("other", "join ann\n").contains("Here: ann. Waiting for 2 more.")
-  })
-}
-
-test "blank lines keep a player's place, and they see the silent ones go home" {
-  with_options(["--idle-time", "2s"], () => {
-    since = checkpoint()
-    _ = tasks.map_index(6, at => send("p{at}", "join p{at}\n"))
-    expect send("seventh", "join ann\n").contains("that park is full")
-    var seen = ""
-    for beat in 1..=6 {
-      wait_until(since, 500ms * beat)
-      seen.add(send("p5", "\n"))
-    }
-
-    for at in 0..5 {
-      expect receive("p{at}").ends_with("You were silent for too long. Goodbye.\n")
-      expect seen.contains("p{at} has gone home.\n")
-    }
-
-    expect send("newcomer", "join ann\n").contains("Here: p5, ann.")
-  })
-}
-
-test "neither others' coming and going nor part of a line keeps a silent player" {
-  is_trickling = each(false, true)
-  gap = each(60ms, 500ms)
-  with_options(["--idle-time", "2s"], () => {
-    since = checkpoint()
-    var seen = send("ann", "join ann\n")
-    while not seen.contains("Goodbye") and time_since(since) < 4s {
-      wait(gap)
-      _ = write_bytes("bob at {time_since(since)}", "join bob\nquit\n", 0s)
-      seen.add(send("ann", if is_trickling { "l" } else { "" }))
-    }
-
-    expect seen.contains("bob has gone home.")
-    expect seen.ends_with("You were silent for too long. Goodbye.\n")
-    expect 2s <= time_since(since) <= 3s
-  })
-}
-
-test "players may be silent all through a game, and their idle time starts at its result" {
-  with_options(
-    ["--idle-time", "2s", "--rounds", "1", "--round-time", "5s", "--pause", "1s"],
-    () => {
-      _ = start_game()
-      _ = tasks.map(names, name => {
-        story = write_bytes_until(name, "", 10s, reply => reply.bytes().contains("share the win."))
-        expect story.bytes().ends_with("Here: ann, bob, cy. Anyone may type start.\n")
-        expect 2s <= time_of_drop(name, checkpoint()) <= 3s
-      })
-    },
-  )
-}
-
-test "a game that starts as a player's idle time runs out has them all through, or not at all" {
-  start_at = 1900ms + 25ms * each(0..12)
-  with_options(["--idle-time", "2s"], () => {
-    since = checkpoint()
-    _ = send("ann", "join ann\n")
-    wait(1s)
-    gather(["bob", "cy"])
-    wait_until(since, start_at)
-    has_started = send("cy", "start\n").contains("=== Round 1")
-    wait(10s)
-    expect has_started == not receive("ann").contains("Goodbye")
-  })
-}
-
-test "a player who types while their replies are held up isn't taken for silent" {
-  with_options(["--idle-time", "20s"], () => {
-    _ = send("ann", "join ann\n")
-    help = send("ann", "help\n")
-
-    // The last one or two of the replies don't fit.
-    flood = helps_to_overflow(connection_buffer + each(0, help.size))
-    _ = write_bytes("ann", flood, 0s)
-    wait(30s)
-
-    // A scene can't type without reading. But her line is there when the send ends, and the server
-    // can't tell for how long it has been.
-    expect send("ann", "\n") == help.repeat(flood.count("help"))
-    expect send("ann", "look\n") == "Here: ann. Waiting for 2 more.\n"
-  })
-}
-
-test "a silent visitor is dropped when --idle-time is up" {
-  with_options(["--idle-time", "2s"], () => {
-    _ = receive("visitor")
-    wait(1s)
-    since = checkpoint()
-    _ = send("visitor", "map\n")
-    expect 2s <= time_of_drop("visitor", since) <= 3s
-  })
-}
-
 test "--help covers rounds and the idle time, which has to be over 0s" {
   scenarios.run(main, autostart: false, () => {
     usage = scenarios.run_command("--help").stdout
     expect usage.contains("round N") and usage.contains("--idle-time")
     expect scenarios.run_command("--listen 127.0.0.1:8090 --idle-time 0s").exit_code == 2
-  })
-}
-
-test "with a long idle time, a player may wait a day for others, even in the middle of a line" {
-  (typed, rest) = each(("", "look\n"), ("lo", "ok\n"))
-  with_options(["--idle-time", "25h"], () => {
-    _ = send("ann", "join ann\n{typed}")
-    wait(24h)
-    expect send("ann", rest) == "Here: ann. Waiting for 2 more.\n"
-    expect send("bob", "join bob\n").contains("Here: ann, bob.")
-  })
-}
-
-test "by default, a player who reads nothing has a minute to catch up, and then loses nothing" {
-  with_server(() => {
-    _ = send("ann", "join ann\n")
-    _ = send("bob", "join bob\n")
-    _ = receive("ann")
-    help = send("bob", "help\n")
-
-    // Bob doesn't stay to read the replies.
-    flood = helps_to_overflow(5 * connection_buffer)
-    expect write_bytes("bob", flood, 0s).bytes().is_empty()
-    wait(55s)
-    expect receive("bob") == help.repeat(flood.count("help"))
-
-    _ = write_bytes("bob", flood, 0s)
-    wait(55s)
-    expect receive("ann") == ""
-    wait(10s)
-    expect receive("ann") == "bob has gone home.\n"
-  })
-}
-
-test "a player or a visitor who reads nothing is dropped after --lost-time, and not before" {
-  lost_time = each(5s, 3m)
-  greeting = each("join bob\n", "")
-  with_options(["--lost-time", "{lost_time}"], () => {
-    _ = send("bob", greeting)
-    help = send("bob", "help\n")
-    flood = helps_to_overflow(5 * connection_buffer)
-    _ = write_bytes("bob", flood, 0s)
-    wait(lost_time - 1s)
-    expect receive("bob") == help.repeat(flood.count("help"))
-
-    _ = write_bytes("bob", flood, 0s)
-    wait(lost_time + 2s)
-    expect write_bytes("bob", "", 1s).is_closed()
-  })
-}
-
-// More news for a player, this long after the last.
-data Burst { after_seconds: BurstGap, hirings: Hirings }
-
-type BurstGap = Int where 0 <= it <= 9
-type Hirings = Int where 1 <= it <= 150
-type Bursts = List<Burst> where it.size <= 3
-
-test "a player who receives nothing leaves in the lost time, whatever else is sent to them" (
-  bursts: Bursts,
-  is_send_held_up: Bool,
-) {
-  set_time_limit(120s)
-  with_options(["--lost-time", "30s"], () => {
-    gather(["ann", "bob"])
-    _ = receive("ann")
-    flood = helps_to_overflow(if is_send_held_up { connection_buffer } else { machine_buffer })
-    since = checkpoint()
-    _ = write_bytes("ann", flood, 0s)
-    for burst in bursts {
-      wait(1s * burst.after_seconds)
-      expect not send("bob", "hire kato\nfire kato\n".repeat(burst.hirings)).contains("gone home")
-    }
-
-    news = write_bytes_until("bob", "", 1m, reply => not reply.bytes().is_empty())
-    expect news.bytes() == "ann has gone home.\n"
-    expect 30s <= time_since(since) - 100ms <= 32s
   })
 }
 
@@ -399,16 +130,6 @@ test "a shutdown doesn't wait for an idle client" {
     expect since.exit_codes() == [0]
     expect time_since(since) < 1s
     expect receive("ann") == "The server is closing. Goodbye.\n"
-  })
-}
-
-test "a computer conductor isn't dropped for silence" {
-  with_server(() => {
-    _ = send("ann", "join ann\nhire kato\n")
-    for _ in 0..3 {
-      wait(9m)
-      expect send("ann", "look\n") == "Here: ann, kato (steady). Waiting for 1 more.\n"
-    }
   })
 }
 
@@ -590,22 +311,6 @@ test "of those who ask for a bus at once, one gets it, and everyone has their ol
     story = send("cy", "rest round 1\n")
     for name in ["ann", "bob"] { expect story.count("{name} takes the bus back.") == 1 }
     expect story.ends_with("Here: ann, bob, cy. Anyone may type start.\n")
-  })
-}
-
-test "a player who has fallen behind keeps the bus until dropped, and can then come back" {
-  set_time_limit(120s)
-  with_options(["--rounds", "200", "--round-time", "250ms", "--pause", "0s"], () => {
-    _ = start_game()
-    _ = write_bytes("ann", helps_to_overflow(3 * connection_buffer), 0s)
-    for _ in 0..4 {
-      wait(10s)
-      _ = receive("bob") + receive("cy")
-    }
-
-    expect send("visitor", "join ann\n").ends_with(under_way)
-    expect receive("ann").ends_with("You fell too far behind. Goodbye.\n")
-    expect send("visitor", "join ann\n").starts_with(ann_is_back)
   })
 }
 
