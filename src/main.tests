@@ -3,7 +3,8 @@
 import tasks
 import server/scenarios { checkpoint, send_sigterm, wait, write_bytes }
 import ./scenes/helpers {
-  connection_buffer, gather, helps_to_overflow, names, players_in, receive, send, time_since,
+  connection_buffer, gather, helps_to_overflow, names, players_in, receive, send, start_game,
+  time_since,
 }
 
 with scenarios
@@ -45,6 +46,20 @@ test "--help covers the lost time, which has to be over 0s" {
   })
 }
 
+test "the server doesn't start with no rounds or no time for them, and exits with 2" {
+  option = each("--rounds 0", "--round-time 0s")
+  scenarios.run(main, autostart: false, () => {
+    run = scenarios.run_command("--listen 127.0.0.1:8090 --seed 7 {option}")
+    expect run.exit_code == 2 and run.stdout == ""
+  })
+}
+
+test "the server exits with 1 if its port is in use" {
+  with_server(() => {
+    expect scenarios.run_command("--listen 127.0.0.1:8090 --seed 7").exit_code == 1
+  })
+}
+
 // The first crowd of a game in each of two parks, and then of a second game in one of them.
 fn first_crowds(seed: Int?) -> List<Text> {
   var openings = List<Text>()
@@ -81,6 +96,16 @@ test "a shutdown doesn't wait for an idle client" {
     expect since.exit_codes() == [0]
     expect time_since(since) < 1s
     expect receive("ann") == "The server is closing. Goodbye.\n"
+  })
+}
+
+test "a shutdown in the middle of a game says goodbye to each player, and plays no round" {
+  with_server(() => {
+    _ = start_game()
+    since = checkpoint()
+    send_sigterm()
+    expect since.exit_codes() == [0]
+    for name in names { expect receive(name) == "The server is closing. Goodbye.\n" }
   })
 }
 

@@ -58,6 +58,19 @@ test "a player who comes back in a pause is told the stand-in's call, and stays 
   })
 }
 
+test "a player can leave and come back in the pause after the last round" {
+  with_options(["--rounds", "1", "--pause", "2s"], () => {
+    _ = start_game() + send("ann", "rest\n") + bob_and_cy_rest(1) + receive("bob")
+    _ = send("ann", "quit\n")
+    expect receive("bob") == ann_is_gone
+    expect come_back("ann")
+      == "{ann_is_back}No call to report.\nThe round is over. Wait a moment.\n"
+    wait(2s)
+    expect receive("ann")
+      .ends_with("share the win.\n\nHere: ann, bob, cy. Anyone may type start.\n")
+  })
+}
+
 test "a player whose bus is on the road when she comes back isn't waited for until it's in" {
   with_options(["--pause", "0s"], () => {
     _ = start_game() + send("ann", "quit\n") + bob_and_cy_rest(1) + bob_and_cy_rest(2)
@@ -212,6 +225,20 @@ test "returns in a pause count with the round before it" {
     wait(2s)
     expect receive("bob").contains("=== Round 2")
     expect send("ann again", "join ann\n").starts_with(ann_is_back)
+  })
+}
+
+test "a new game's first round allows three returns, whatever the last game used" {
+  with_options(["--rounds", "1", "--pause", "0s"], () => {
+    _ = start_game()
+    for _ in 0..3 { quit_and_come_back("ann") }
+    _ = send("ann", "rest round 1\n")
+    expect bob_and_cy_rest(1).contains("The park closes")
+
+    expect send("ann", "start\n").contains("=== Round 1 of 1 ===")
+    for _ in 0..3 { quit_and_come_back("ann") }
+    _ = send("ann", "quit\n")
+    expect come_back("ann") == too_often
   })
 }
 

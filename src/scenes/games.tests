@@ -86,6 +86,20 @@ test "a computer conductor isn't waited for, and makes its call whatever a perso
   })
 }
 
+test "a conductor who is hired as loud has that name, and plays in the steady style" {
+  with_options([], () => {
+    _ = send("ann", "join ann\nhire loud\n")
+    expect send("ann", "hire zed loud\n")
+      == "ann hires zed. Here: ann, loud (steady), zed (loud). Anyone may type start.\n"
+    _ = send("ann", "start\n")
+    expect outcome_in(send("ann", "call mukono 4 5\n")).lines()[1..] == [
+      "  ann calls mukono for 4 at loudness 5, heard to the middle: 3 climb on.",
+      "  loud calls nateete for 4 at loudness 5, heard to the middle: 0 climb on.",
+      "  zed calls nateete for 4 at loudness 7, heard by all: 7 climb on.",
+    ]
+  })
+}
+
 test "of two routes with eight waiting, computer conductors call the first on the board" {
   with_options(["--pause", "0s"], seed: 0, () => {
     outcome = outcome_in(send("ann", "join ann\nhire kato\nhire zed\nstart\nrest round 1\n"))

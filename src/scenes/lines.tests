@@ -13,6 +13,22 @@ test "a visitor is greeted, and can read the map" {
   })
 }
 
+test "a visitor who tries to play is told to join, and gets the same map once she has" {
+  with_server(() => {
+    _ = receive("ann")
+    for line in ["look\n", "start\n", "fire kato\n", "call mukono 4 5\n"] {
+      reply = write_bytes("ann", line, 1s)
+      expect reply.bytes() == "Sorry: first type join NAME.\n" and not reply.is_closed()
+    }
+
+    expect send("ann", "call mukono 0 5\n") == "Sorry: a fare is from 1 to 9.\n"
+    map = send("ann", "map\n")
+    expect map.starts_with("A bus makes one stop each round:")
+    expect send("ann", "join ann\n").starts_with("ann pulls in.")
+    expect send("ann", "map\n") == map
+  })
+}
+
 test "help is there before and after joining, and fits a terminal" {
   with_server(() => {
     _ = receive("ann")
@@ -80,6 +96,15 @@ test "a visitor who speaks some other protocol is shown out" {
     reply = write_bytes("mailer", "EHLO example.com\nmap\n", 1s)
     expect reply.is_closed()
     expect not reply.bytes().contains("mukono")
+  })
+}
+
+test "a visitor who begins as HTTP does is sent nothing but the greeting" {
+  with_server(() => {
+    reply = write_bytes("browser", "GET / HTTP/1.1\r\n", 1s)
+    expect reply.is_closed()
+    expect reply.bytes()
+      == "Welcome to Leaving When Full. Type join NAME to play, or help for the rules.\n"
   })
 }
 

@@ -30,6 +30,20 @@ test "a silent visitor is dropped when --idle-time is up" {
   })
 }
 
+test "a visitor who takes longer than the idle time to type a line isn't dropped" {
+  with_options(["--idle-time", "2s"], () => {
+    _ = receive("ann")
+    since = checkpoint()
+    var seen = ""
+    for at, key in "join ann\n".char_list() {
+      wait_until(since, 500ms * (at + 1))
+      seen.add(send("ann", "{key}"))
+    }
+
+    expect seen == "ann pulls in. Here: ann. Waiting for 2 more.\n"
+  })
+}
+
 test "six silent players hold a park for ten minutes, and no longer" {
   with_server(() => {
     for at in 0..6 { _ = send("p{at}", "join p{at}\n") }
