@@ -1,6 +1,6 @@
 // One taxi park: the players who have gathered there, their game and its clock. Its methods add to
 // `mail` what each player should be told.
-part park_order, park_secrecy
+part park_terms, park_actions, park_order, park_secrecy
 
 import ./command { Name, Round }
 import ./computer { Style, choose_move }
@@ -68,10 +68,6 @@ pub type Park {
       every b in 0..a { is_before(sitting.names, @members[b].name, member.name) }
     }
   }
-
-spec fn is_before(names: [Text], one: Str, other: Str) -> Bool {
-  names.find(one) is some(a) and names.find(other) is some(b) and a < b
-}
 
 pub type Refusal =
   | name_taken
@@ -278,22 +274,10 @@ fn Sitting.bay_of(self, member: Name) -> Size {
   @names.find(member) else panic("every member has a bus in the game")
 }
 
-spec fn still_to_move(people: [Name], names: [Text], awaited_bays: [Bool]) -> [Name] {
-  people.filter(person => names.find(person) is some(bay) and awaited_bays.get(bay) == true)
-}
-
 fn Sitting.awaited(self, people: [Name]) -> List<Name> {
   claim result == still_to_move(people, @names, @game.awaited_bays())
 
   people.filter(person => @game.is_awaited(@bay_of(person)))
-}
-
-spec fn Sitting.has_all_moves(self, people: [Name]) -> Bool {
-  every bay, conductor in @names {
-    if people.any(person => person == conductor) {
-      @game.buses[bay].is_on_road or @game.noted_move(bay) is not none
-    }
-  }
 }
 
 // The others are told that a move was made, but not even whether it was a call or a rest.
@@ -404,64 +388,19 @@ pub fn Park.idle_time_left(
   idle_time - (now - max(last_line, @last_game_ended))
 }
 
-// The round that's open for moves, if one is.
-pub spec fn Park.open_round(self) -> Int? {
-  if @sitting is some(sitting) and sitting.phase is :calling { sitting.game.round } else { none }
-}
-
 // Whether `advance` has anything to do.
 pub fn Park.is_due(self, now: MonotonicTime) -> Bool {
   // Nobody can hold up a round past its time, and it's cut short only if no person can still move.
   claim result
     == (@sitting is some(current)
       and (now >= current.phase_ends
-        or (current.phase is :calling and current.has_all_moves(@people()))))
+        or (current.phase is :calling and has_all_moves(current, @people()))))
 
   // The clock asks this of all parks together, so a panic here would end the whole server.
   claim never panics
 
   sitting = @sitting else return false
   now >= sitting.phase_ends or (sitting.phase is :calling and sitting.awaited(@people()).is_empty())
-}
-
-spec fn Park.follows(self, earlier: Park) -> Bool {
-  after = @sitting else return true
-  before = earlier.sitting else return false
-  after.names == before.names
-    and (after.game.round > before.game.round
-      or identical(after, before)
-      or (before.phase is :pausing and after.game.differs_only_in_moves(before.game)))
-}
-
-// Whether each person who hadn't moved still hasn't, and has lost no voice.
-spec fn Park.leaves_people_alone(self, earlier: Park) -> Bool {
-  after = @sitting else return true
-  before = earlier.sitting else return false
-  after.names == before.names and every bay, conductor in after.names {
-    if is_person(@members, conductor) and before.game.noted_move(bay) is none {
-      after.game.noted_move(bay) is none and after.game.voices[bay] >= before.game.voices[bay]
-    }
-  }
-}
-
-spec fn is_person(members: [Member], name: Str) -> Bool {
-  members.any(member => member.name == name and member.style is none)
-}
-
-// The round that's open, or whose pause this is.
-spec fn Sitting.last_opened(self) -> Int {
-  if @phase is :calling { @game.round } else { @game.round - 1 }
-}
-
-// Whether the counts of returns are all 0 if another round has opened, and as they were if not.
-spec fn Park.counts_returns_by_round(self, earlier: Park) -> Bool {
-  after = @sitting else return true
-  before = earlier.sitting else return false
-  if after.last_opened() > before.last_opened() {
-    every count in after.returns { count == 0 }
-  } else {
-    after.last_opened() == before.last_opened() and after.returns == before.returns
-  }
 }
 
 // Plays a round whose moves are in or whose time is up, and opens the next after the pause. Call it

@@ -38,40 +38,6 @@ pub fn move_is_not_told(
   proof_only(a_mail == b_mail and differ_only_in_secrets(a, b))
 }
 
-// All that a player can do to a park. Add a case for each new method that answers one.
-pub type Action =
-  | join
-  | leave
-  | look
-  | start(Schedule, Int)
-  | move(Move, Round?)
-  | hire(Name, Style)
-  | fire(Name)
-
-inline fn Park.answer(
-  edit self,
-  name: Name,
-  action: Action,
-  now: MonotonicTime,
-  edit mail: List<Letter>,
-) -> Refusal? {
-  {
-    match action {
-      :join => @join(name, now, edit mail)
-      :leave => @leave(name, edit mail)
-      :look => mail.push(Letter { to: name, text: @view(name, now) })
-      :start(schedule, seed) => @start(schedule, seed, now)
-      :move(move, round) => @submit(name, move, round, now, edit mail)
-      :hire(conductor, style) => @hire(name, conductor, style, edit mail)
-      :fire(conductor) => @fire(name, conductor, edit mail)
-    }
-  } catch refusal {
-    return refusal
-  }
-
-  none
-}
-
 // A secret doesn't show in what's said when a bus is taken back, even if it's that bus's own.
 proof fn return_tells_nothing(
   a: Sitting,
