@@ -1,5 +1,6 @@
 // One taxi park: the players who have gathered there, their game and its clock. Its methods add to
 // `mail` what each player should be told.
+part park_words
 part park_terms, park_actions, park_order, park_secrecy
 
 import ./command { Name, Round }
@@ -11,10 +12,6 @@ pub data Letter { to: Name, text: Text }
 
 // A person, or a computer conductor if it has a style.
 data Member { name: Name, style: Style? = none }
-
-fn Member.describe(self) -> Text {
-  if @style is some(style) { "{@name} ({style.name})" } else { @name }
-}
 
 // `pause` follows each round. Moves are refused during it, so that one that comes late, or twice,
 // isn't taken for a move in the next round.
@@ -83,25 +80,6 @@ pub type Refusal =
   | unnamed_round(open: Int)
   | bad_move(game.Refusal)
 
-pub fn Refusal.explanation(self) -> Text {
-  match self {
-    :name_taken => "someone in that park has that name"
-    :park_full => "that park is full. Try another, with join NAME PARK"
-    :game_under_way => "a game is under way in that park. Try another, with join NAME PARK"
-    :too_many_returns => "that bus has been taken back three times this round. Wait for the next"
-    :already_started => "the game has already started"
-    :not_hired => "no computer conductor here has that name"
-    :too_few_players => "a game needs at least {min_players} conductors"
-    :no_game => "no game has started"
-    :between_rounds => "that round is over. Wait for the next"
-    :wrong_round(open, named) => "this is round {open}, not round {named}"
-    :unnamed_round(open) => "end your move with round {open}"
-    :bad_move(:on_the_road) => "you're on the road"
-    :bad_move(:already_moved) => "you've made your move for this round"
-    :bad_move(:too_hoarse(voice)) => "you have only {voice} voice left"
-  }
-}
-
 pub fn Park.new() -> Park { Park {} }
 
 // Only these members are told anything, or waited for.
@@ -109,16 +87,6 @@ pub fn Park.people(self) -> List<Name> { people_among(@members) }
 
 fn people_among(members: [Member]) -> List<Name> {
   members.filter(member => member.style is none).map(member => member.name)
-}
-
-fn announce(people: [Name], text: Str, edit mail: List<Letter>) {
-  for person in people { mail.push(Letter { to: person, text }) }
-}
-
-fn Park.describe_lobby(self) -> Text {
-  missing = min_players - @members.size
-  next = if missing > 0 { "Waiting for {missing} more." } else { "Anyone may type start." }
-  "Here: {@members.map(member => member.describe()).join(", ")}. {next}\n"
 }
 
 fn Park.has_member(self, name: Name) -> Bool { @members.any(member => member.name == name) }
@@ -197,23 +165,13 @@ fn Park.come_back(edit self, name: Name, now: MonotonicTime, edit mail: List<Let
   // Each member has a bus of their own, so the park can't be overfull.
   proof pigeonhole(@members, member => member.name[..], sitting.names.map(other => other[..]))
 
-  mail.append(sitting.news_of_return(people_among(@members), name, now))
+  mail.append(news_of_return(sitting, people_among(@members), name, now))
 }
 
 // Where this bay's conductor belongs among the members. `names` has each bay's conductor.
 fn place_among(members: [Member], names: [Text], bay: Size) -> Size {
   members.find_where(member => names.find(member.name) is some(theirs) and theirs > bay)
     else members.size
-}
-
-fn Sitting.news_of_return(self, people: [Name], name: Name, now: MonotonicTime) -> List<Letter> {
-  var mail = List<Letter>()
-  announce(people, "{name} takes the bus back.\n", edit mail)
-
-  // Anyone may be using the name, so this mustn't give away a call in the open round.
-  reminder = narration.describe_last_call(@game.last_calls[@bay_of(name)])
-  mail.push(Letter { to: name, text: reminder + @view(name, now) })
-  mail
 }
 
 pub fn Park.hire(edit self, person: Name, name: Name, style: Style, edit mail: List<Letter>)
@@ -280,15 +238,6 @@ fn Sitting.awaited(self, people: [Name]) -> List<Name> {
   people.filter(person => @game.is_awaited(@bay_of(person)))
 }
 
-// The others are told that a move was made, but not even whether it was a call or a rest.
-pub fn Park.news_of_move(self, name: Name) -> List<Letter> {
-  awaited = if @sitting is some(sitting) { sitting.awaited(@people()) } else { [] }
-  waiting = if awaited.is_empty() { "" } else { " Waiting for {awaited.join(", ")}." }
-  var mail = List<Letter>()
-  announce(@people(), "{name} is ready.{waiting}\n", edit mail)
-  mail
-}
-
 // `round` is the round that the player said this move was for, if they did.
 pub fn Park.submit(
   edit self,
@@ -348,27 +297,6 @@ pub fn Park.submit(
   }
 
   mail.append(@news_of_move(name))
-}
-
-// What this member sees as a round opens, or on asking to look.
-fn Sitting.view(self, member: Name, now: MonotonicTime) -> Text {
-  if @phase is :pausing { return "The round is over. Wait a moment.\n" }
-  bay = @bay_of(member)
-  seconds = max((@phase_ends - now).ms(), 0).ceil_div(1000)
-  prompt = if @game.is_awaited(bay) {
-    ending = if @schedule.needs_named_rounds() { " round {@game.round}" } else { "" }
-    "Your move, {member}, within {seconds}s: call DESTINATION FARE LOUDNESS{ending}, or rest{ending}."
-  } else if @game.buses[bay].is_on_road {
-    "You're on the road."
-  } else {
-    "You've made your move."
-  }
-
-  "{narration.describe_round(@game, @names)}{prompt}\n"
-}
-
-pub fn Park.view(self, member: Name, now: MonotonicTime) -> Text {
-  if @sitting is some(sitting) { sitting.view(member, now) } else { @describe_lobby() }
 }
 
 // How much longer a member may stay silent, if their last line came at `last_line`.
@@ -442,7 +370,7 @@ pub fn Park.advance(edit self, now: MonotonicTime, edit mail: List<Letter>) {
       :pausing => {
         sitting.begin_round(@members, now)
         for person in people {
-          mail.push(Letter { to: person, text: sitting.view(person, now) })
+          mail.push(Letter { to: person, text: view_of_game(sitting, person, now) })
         }
       }
     }

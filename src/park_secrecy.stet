@@ -48,7 +48,7 @@ proof fn return_tells_nothing(
 ) {
   require identical(a, Sitting { ..b, game: a.game })
   require a.game.differs_only_in_moves(b.game), a.game.awaited_bays() == b.game.awaited_bays()
-  claim a.news_of_return(people, name, now) == b.news_of_return(people, name, now)
+  claim news_of_return(a, people, name, now) == news_of_return(b, people, name, now)
 }
 
 // Nor does a secret show in the answer to whatever anyone does next, or in when the round ends.
