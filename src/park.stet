@@ -1,6 +1,6 @@
 // One taxi park: the players who have gathered there, their game and its clock. Its methods add to
 // `mail` what each player should be told.
-part park_sitting, park_words
+part park_sitting, park_moves, park_clock, park_words
 part park_terms, park_actions, park_order, park_secrecy
 
 import ./command { Name, Round }
@@ -16,9 +16,6 @@ data Member { name: Name, style: Style? = none }
 // `pause` follows each round. Moves are refused during it, so that one that comes late, or twice,
 // isn't taken for a move in the next round.
 pub data Schedule { rounds: Int, round_time: Duration, pause: Duration }
-
-// A shorter pause can't be relied on to do that, so each move has to say which round it's for.
-fn Schedule.needs_named_rounds(self) -> Bool { @pause < 1s }
 
 // Everyone is told of each return, so without a limit a flood of them could drop a slow reader.
 const max_returns = 3
@@ -202,144 +199,5 @@ pub fn Park.start(edit self, schedule: Schedule, seed: Int, now: MonotonicTime) 
     schedule,
     phase: :pausing,
     phase_ends: now,
-  }
-}
-
-// `round` is the round that the player said this move was for, if they did.
-pub fn Park.submit(
-  edit self,
-  name: Name,
-  move: Move,
-  round: Round?,
-  now: MonotonicTime,
-  edit mail: List<Letter>,
-) fails Refusal {
-  // A move that names a round is never taken for another.
-  claim if succeeds and round is some(named) { @open_round() == named }
-
-  // The move goes to the bus that has this player's name, whoever has left, and to no other.
-  claim if succeeds {
-    old @sitting is some(before)
-      and @sitting is some(after)
-      and after.names == before.names
-      and after.phase_ends == before.phase_ends
-      and after.returns == before.returns
-      and after.game.differs_only_in_moves(before.game)
-      and every bay, conductor in after.names {
-        after.game.noted_move(bay)
-          == if conductor == name { some(move) } else { before.game.noted_move(bay) }
-      }
-  }
-
-  claim if succeeds { mail == old mail + @news_of_move(name) }
-  claim if fails { identical(self, old self) and mail == old mail }
-
-  // It's accepted just if its round is open and has time left, and their own bus can make it.
-  claim if old @sitting is some(before) {
-    every bay, conductor in before.names {
-      if conductor == name {
-        succeeds
-          == (before.phase is :calling
-            and now < before.phase_ends
-            and (if round is some(named) {
-              named == before.game.round
-            } else {
-              before.schedule.pause >= 1s
-            })
-            and before.game.is_awaited(bay)
-            and if move is :call(call) { call.loudness <= before.game.voices[bay] })
-      }
-    }
-  }
-
-  edit sitting = @sitting else fail Refusal.no_game
-
-  // A round stays open until the park is advanced, which may be a little after its time is up.
-  if sitting.phase is :pausing or now >= sitting.phase_ends { fail Refusal.between_rounds }
-  open = sitting.game.round
-  if round is some(named) and named != open { fail Refusal.wrong_round(open, named) }
-  if round is none and sitting.schedule.needs_named_rounds() { fail Refusal.unnamed_round(open) }
-  if sitting.game.submit(sitting.bay_of(name), move) is some(reason) {
-    fail Refusal.bad_move(reason)
-  }
-
-  mail.append(@news_of_move(name))
-}
-
-// How much longer a member may stay silent, if their last line came at `last_line`.
-pub fn Park.idle_time_left(
-  self,
-  idle_time: Duration,
-  last_line: MonotonicTime,
-  now: MonotonicTime,
-) -> Duration {
-  // It runs out just if there's no game, and both their line and the last game are that long ago.
-  claim if idle_time > 0s {
-    (result <= 0s)
-      == (@sitting is none and now - last_line >= idle_time and now - @last_game_ended >= idle_time)
-  }
-
-  if @sitting is not none { return forever }
-  idle_time - (now - max(last_line, @last_game_ended))
-}
-
-// Whether `advance` has anything to do.
-pub fn Park.is_due(self, now: MonotonicTime) -> Bool {
-  // Nobody can hold up a round past its time, and it's cut short only if no person can still move.
-  claim result
-    == (@sitting is some(current)
-      and (now >= current.phase_ends
-        or (current.phase is :calling and has_all_moves(current, @people()))))
-
-  // The clock asks this of all parks together, so a panic here would end the whole server.
-  claim never panics
-
-  sitting = @sitting else return false
-  now >= sitting.phase_ends or (sitting.phase is :calling and sitting.awaited(@people()).is_empty())
-}
-
-// Plays a round whose moves are in or whose time is up, and opens the next after the pause. Call it
-// after every change, and as time passes.
-pub fn Park.advance(edit self, now: MonotonicTime, edit mail: List<Letter>) {
-  claim not @is_due(now) and @members == old @members
-  claim if not (old self).is_due(now) { identical(self, old self) and mail == old mail }
-
-  // A round that's due is played, and isn't just given more time.
-  claim if (old self).is_due(now) and old @sitting is some(before) and before.phase is :calling {
-    if @sitting is some(after) { after.game.round > before.game.round }
-  }
-
-  // Nothing moves for a person who's still there, or spends their voice, however many rounds pass.
-  claim @leaves_people_alone(old self)
-
-  claim @counts_returns_by_round(old self)
-
-  // A game never goes back, and a round keeps its moves until it's played.
-  claim @follows(old self)
-  claim @last_game_ended
-    == if old @sitting is not none and @sitting is none { now } else { old @last_game_ended }
-
-  while @is_due(now) {
-    invariant @follows(old self)
-    invariant @leaves_people_alone(old self)
-    invariant @counts_returns_by_round(old self)
-
-    people = @people()
-    edit sitting = @sitting else panic("only a game can be due")
-    match sitting.phase {
-      :calling => announce(people, sitting.close_round(now), edit mail)
-      :pausing if sitting.game.is_over() => {
-        announce(people, sitting.finish(), edit mail)
-        @sitting = none
-        @last_game_ended = now
-        announce(people, "\n{@describe_lobby()}", edit mail)
-      }
-      :pausing => {
-        sitting.begin_round(@members, now)
-        for person in people {
-          mail.push(Letter { to: person, text: view_of_game(sitting, person, now) })
-        }
-      }
-    }
   }
 }
