@@ -1,6 +1,6 @@
 // One taxi park: the players who have gathered there, their game and its clock. Its methods add to
 // `mail` what each player should be told.
-part park_sitting, park_moves, park_clock, park_words
+part park_sitting, park_lobby, park_returns, park_moves, park_clock, park_words
 part park_terms, park_actions, park_order, park_secrecy
 
 import ./command { Name, Round }
@@ -16,9 +16,6 @@ data Member { name: Name, style: Style? = none }
 // `pause` follows each round. Moves are refused during it, so that one that comes late, or twice,
 // isn't taken for a move in the next round.
 pub data Schedule { rounds: Int, round_time: Duration, pause: Duration }
-
-// Everyone is told of each return, so without a limit a flood of them could drop a slow reader.
-const max_returns = 3
 
 pub type Park {
   members: List<Member> = [],  // in the order that they came
@@ -116,61 +113,6 @@ pub fn Park.join(edit self, name: Name, now: MonotonicTime, edit mail: List<Lett
   announce(@people(), "{name} pulls in. {@describe_lobby()}", edit mail)
 }
 
-// Being a member again is all that it takes to be waited for, and to end the stand-in's work.
-fn Park.come_back(edit self, name: Name, now: MonotonicTime, edit mail: List<Letter>)
-    fails Refusal {
-  claim if succeeds {
-    @members.filter(member => member.name != name) == old @members
-  }
-
-  if @has_member(name) { fail Refusal.game_under_way }
-  edit sitting = @sitting else panic("only a game has buses")
-  bay = sitting.names.find(name) else fail Refusal.game_under_way
-  if sitting.returns[bay] >= max_returns { fail Refusal.too_many_returns }
-  sitting.returns[bay] += 1
-
-  place = place_among(@members, sitting.names, bay)
-
-  // Nobody on either side of that place has the name.
-  prove @members[..place].filter(member => member.name != name) == @members[..place]
-  prove @members[place..].filter(member => member.name != name) == @members[place..]
-  @members.insert(place, Member { name })
-
-  // Each member has a bus of their own, so the park can't be overfull.
-  proof pigeonhole(@members, member => member.name[..], sitting.names.map(other => other[..]))
-
-  mail.append(news_of_return(sitting, people_among(@members), name, now))
-}
-
-// Where this bay's conductor belongs among the members. `names` has each bay's conductor.
-fn place_among(members: [Member], names: [Text], bay: Size) -> Size {
-  members.find_where(member => names.find(member.name) is some(theirs) and theirs > bay)
-    else members.size
-}
-
-pub fn Park.hire(edit self, person: Name, name: Name, style: Style, edit mail: List<Letter>)
-    fails Refusal {
-  claim @people() == (old self).people() and @last_game_ended == old @last_game_ended
-  claim if fails { identical(self, old self) and mail == old mail }
-
-  if @sitting is not none { fail Refusal.already_started }
-  if @has_member(name) { fail Refusal.name_taken }
-  if @members.size >= max_players { fail Refusal.park_full }
-  @members.push(Member { name, style })
-  announce(@people(), "{person} hires {name}. {@describe_lobby()}", edit mail)
-}
-
-pub fn Park.fire(edit self, person: Name, name: Name, edit mail: List<Letter>) fails Refusal {
-  claim @people() == (old self).people() and @last_game_ended == old @last_game_ended
-  claim if fails { identical(self, old self) and mail == old mail }
-
-  if @sitting is not none { fail Refusal.already_started }
-  at = @members.find_where(member => member.name == name and member.style is not none)
-    else fail Refusal.not_hired
-  @members.remove(at)
-  announce(@people(), "{person} fires {name}. {@describe_lobby()}", edit mail)
-}
-
 // In a game, their bus stays, and a stand-in works it in each round that opens while they're away.
 pub fn Park.leave(edit self, name: Name, edit mail: List<Letter>) {
   // Nobody's bay changes, a move that they made stands, and the round gets no more time.
@@ -180,24 +122,4 @@ pub fn Park.leave(edit self, name: Name, edit mail: List<Letter>) {
   @members.retain(member => member.name != name)
   stand_in = if @sitting is none { "" } else { " A stand-in takes the bus." }
   announce(@people(), "{name} has gone home.{stand_in}\n", edit mail)
-}
-
-// The first round opens at the next call of `advance`.
-pub fn Park.start(edit self, schedule: Schedule, seed: Int, now: MonotonicTime) fails Refusal {
-  claim succeeds == (old @sitting is none and 3 <= @members.size <= 6)
-  claim if fails { identical(self, old self) }
-  claim if succeeds {
-    @sitting is some(sitting) and sitting.names == @members.map(member => member.name)
-  }
-
-  if @sitting is not none { fail Refusal.already_started }
-  players = PlayerCount.of(@members.size) else fail Refusal.too_few_players
-  @sitting = Sitting {
-    game: Game.new(players, schedule.rounds, seed),
-    names: @members.map(member => Text(member.name)),
-    returns: List.filled(players, 0),
-    schedule,
-    phase: :pausing,
-    phase_ends: now,
-  }
 }
