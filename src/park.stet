@@ -1,5 +1,8 @@
 // One taxi park: the players who have gathered there, their game and its clock. Its methods add to
 // `mail` what each player should be told.
+//
+// This file has the park itself, and the way in and out. Each other job has a part. The parts on
+// the second line are only for claims and proofs.
 part park_sitting, park_lobby, park_returns, park_moves, park_clock, park_words
 part park_terms, park_actions, park_order, park_secrecy
 
@@ -26,16 +29,10 @@ pub type Park {
   claim every a, member in @members {
     every b in 0..a { @members[b].name != member.name }
   }
-  claim if @sitting is some(sitting) {
-    every member in @members { sitting.names.has(member.name) }
-  }
 
-  // In a game, they're in the order of their bays, whoever has left and come back.
-  claim if @sitting is some(sitting) {
-    every a, member in @members {
-      every b in 0..a { is_before(sitting.names, @members[b].name, member.name) }
-    }
-  }
+  // In a game, each has a bus, and they're in the order of their bays, whoever has left and come
+  // back.
+  claim if @sitting is some(sitting) { are_in_bay_order(@members, sitting.names) }
 
 pub type Refusal =
   | name_taken
@@ -64,53 +61,19 @@ fn Park.has_member(self, name: Name) -> Bool { @members.any(member => member.nam
 
 // During a game, the only way in is to take back a bus that was left.
 pub fn Park.join(edit self, name: Name, now: MonotonicTime, edit mail: List<Letter>) fails Refusal {
-  // Every move that was made stands, and the round gets no more time.
-  claim @last_game_ended == old @last_game_ended
-  claim if old @sitting is some(before) {
-    @sitting is some(after) and identical(after, Sitting { ..before, returns: after.returns })
+  // Between games they pull in, and during one they come back. park_terms.stet says what each
+  // means.
+  claim if old @sitting is none {
+    succeeds == may_pull_in(old self, name) and if succeeds { has_pulled_in(old self, self, name) }
   } else {
-    @sitting is none
+    succeeds == may_come_back(old self, name)
+      and if succeeds { has_come_back(old self, self, name) }
   }
 
-  // A return counts against that bus, and no other.
-  claim if succeeds and old @sitting is some(before) and @sitting is some(after) {
-    every bay, conductor in before.names {
-      after.returns[bay] == before.returns[bay] + if conductor == name { 1 } else { 0 }
-    }
-  }
-
-  // A bus can be taken just if its conductor has gone and it has a return left, and nobody else's
-  // place changes.
-  claim if old @sitting is some(before) {
-    succeeds
-      == (before.names.find(name) is some(bay)
-        and before.returns[bay] < 3
-        and (old @members).all(member => member.name != name))
-  }
-
-  claim if succeeds and @sitting is not none {
-    is_person(@members, name) and @members.filter(member => member.name != name) == old @members
-  }
-
-  // Only six people can make a park too full to join, and no person is sent home to make room.
-  claim if @sitting is none {
-    succeeds == (not (old self).has_member(name) and (old self).people().size < 6)
-  }
-
-  claim if succeeds and @sitting is none { @people() == (old self).people() + [name] }
   claim if fails { identical(self, old self) and mail == old mail }
 
-  if @sitting is not none { return @come_back(name, now, edit mail) }
-  if @has_member(name) { fail Refusal.name_taken }
-  if @members.size >= max_players {
-    last_hired =
-      @members.find_last_where(member => member.style is not none) else fail Refusal.park_full
-    gone = @members.remove(last_hired)
-    announce(@people(), "{gone.name} has gone home.\n", edit mail)
-  }
-
-  @members.push(Member { name })
-  announce(@people(), "{name} pulls in. {@describe_lobby()}", edit mail)
+  edit sitting = @sitting else return @pull_in(name, edit mail)
+  come_back(edit sitting, edit @members, name, now, edit mail)
 }
 
 // In a game, their bus stays, and a stand-in works it in each round that opens while they're away.

@@ -1,6 +1,21 @@
 // Who is in a park between games: joining, hiring and firing, and starting the game.
 part of park
 
+fn Park.pull_in(edit self, name: Name, edit mail: List<Letter>) fails Refusal {
+  proved require @sitting is none
+
+  if @has_member(name) { fail Refusal.name_taken }
+  if @members.size >= max_players {
+    last_hired =
+      @members.find_last_where(member => member.style is not none) else fail Refusal.park_full
+    gone = @members.remove(last_hired)
+    announce(@people(), "{gone.name} has gone home.\n", edit mail)
+  }
+
+  @members.push(Member { name })
+  announce(@people(), "{name} pulls in. {@describe_lobby()}", edit mail)
+}
+
 pub fn Park.hire(edit self, person: Name, name: Name, style: Style, edit mail: List<Letter>)
     fails Refusal {
   claim @people() == (old self).people() and @last_game_ended == old @last_game_ended

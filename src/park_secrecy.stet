@@ -66,14 +66,16 @@ pub fn move_stays_secret(
   a_refusal = a.answer(name, action, now, edit a_mail)
   b_refusal = b.answer(name, action, now, edit b_mail)
   prove a_refusal == b_refusal
-  prove differ_only_in_secrets(a, b)
+
+  // Taking one action at a time keeps each search short.
+  prove differ_only_in_secrets(a, b) by { cases action }
   prove if action is :join and a_refusal is none { a_mail == b_mail } by {
     if a.sitting is some(one) and b.sitting is some(other) {
       return_tells_nothing(one, other, a.people(), name, now)
     }
   }
 
-  prove a_mail == b_mail by { cases action }  // Taking one action at a time keeps the search short.
+  prove a_mail == b_mail by { cases action }
   a_is_due = a.is_due(now)
   b_is_due = b.is_due(now)
   proof_only(

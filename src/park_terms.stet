@@ -6,8 +6,47 @@ spec fn is_before(names: [Text], one: Str, other: Str) -> Bool {
   names.find(one) is some(a) and names.find(other) is some(b) and a < b
 }
 
+spec fn are_in_bay_order(members: [Member], names: [Text]) -> Bool {
+  every a, member in members {
+    names.has(member.name) and every b in 0..a { is_before(names, members[b].name, member.name) }
+  }
+}
+
 spec fn is_person(members: [Member], name: Str) -> Bool {
   members.any(member => member.name == name and member.style is none)
+}
+
+// Only six people can make a park too full to join.
+spec fn may_pull_in(park: Park, name: Name) -> Bool {
+  not park.has_member(name) and park.people().size < 6
+}
+
+// The newcomer is the last person in the list, and no person was sent home to make room.
+spec fn has_pulled_in(before: Park, after: Park, name: Name) -> Bool {
+  identical(after, Park { ..before, members: after.members })
+    and after.people() == before.people() + [name]
+}
+
+// A bus can be taken just if its conductor has gone and it has a return left.
+spec fn may_come_back(park: Park, name: Name) -> Bool {
+  park.sitting is some(sitting)
+    and sitting.names.find(name) is some(bay)
+    and sitting.returns[bay] < 3
+    and park.members.all(member => member.name != name)
+}
+
+// They're a member again, and nobody else's place changes. Every move that was made stands, and the
+// round gets no more time. The return counts against their bus, and no other.
+spec fn has_come_back(before: Park, after: Park, name: Name) -> Bool {
+  earlier = before.sitting else return false
+  later = after.sitting else return false
+  is_person(after.members, name)
+    and after.members.filter(member => member.name != name) == before.members
+    and after.last_game_ended == before.last_game_ended
+    and identical(later, Sitting { ..earlier, returns: later.returns })
+    and every bay, conductor in earlier.names {
+      later.returns[bay] == earlier.returns[bay] + if conductor == name { 1 } else { 0 }
+    }
 }
 
 // The round that's open for moves, if one is.
