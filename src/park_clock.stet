@@ -52,7 +52,7 @@ pub fn Park.advance(edit self, now: MonotonicTime, edit mail: List<Letter>) {
         @last_game_ended = now
         announce(people, "\n{@describe_lobby()}", edit mail)
       }
-      :pausing => {
+      :starting | :pausing => {
         sitting.begin_round(@members, now)
         for person in people {
           mail.push(Letter { to: person, text: view_of_game(sitting, person, now) })

@@ -54,7 +54,7 @@ pub fn Park.start(edit self, schedule: Schedule, seed: Int, now: MonotonicTime) 
     names: @members.map(member => Text(member.name)),
     returns: List.filled(players, 0),
     schedule,
-    phase: :pausing,
+    phase: :starting,
     phase_ends: now,
   }
 }

@@ -55,7 +55,7 @@ pub fn Park.submit(
   edit sitting = @sitting else fail Refusal.no_game
 
   // A round stays open until the park is advanced, which may be a little after its time is up.
-  if sitting.phase is :pausing or now >= sitting.phase_ends { fail Refusal.between_rounds }
+  if sitting.phase is not :calling or now >= sitting.phase_ends { fail Refusal.between_rounds }
   open = sitting.game.round
   if round is some(named) and named != open { fail Refusal.wrong_round(open, named) }
   if round is none and sitting.schedule.needs_named_rounds() { fail Refusal.unnamed_round(open) }

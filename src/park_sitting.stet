@@ -18,11 +18,14 @@ type Sitting {
   claim @returns.size == @names.size and every count in @returns { 0 <= count <= 3 }
 
   // Nobody has moved in a round that has yet to open.
-  claim if @phase is :pausing {
+  claim if @phase is not :calling {
     every bay in 0..@names.size { @game.noted_move(bay) is none }
   }
 
-type Phase = calling | pausing
+type Phase =
+  | starting  // The first round is due at once, so no player sees this.
+  | calling   // A round is open for moves.
+  | pausing   // A round has been played. The next one follows, or else the result.
 
 fn Sitting.bay_of(self, member: Name) -> Size {
   @names.find(member) else panic("every member has a bus in the game")
@@ -53,7 +56,7 @@ fn style_of(members: [Member], conductor: Str) -> Style? {
 
 // Computer conductors move here, before any person can, and by the same `Game.submit`.
 fn Sitting.begin_round(edit self, members: [Member], now: MonotonicTime) {
-  proved require @phase is :pausing
+  proved require @phase is not :calling
   claim never panics
   claim @phase is :calling and @names == old @names and @game.differs_only_in_moves(old @game)
   claim every count in @returns { count == 0 }

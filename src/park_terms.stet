@@ -74,7 +74,7 @@ spec fn Park.follows(self, earlier: Park) -> Bool {
   after.names == before.names
     and (after.game.round > before.game.round
       or identical(after, before)
-      or (before.phase is :pausing and after.game.differs_only_in_moves(before.game)))
+      or (before.phase is not :calling and after.game.differs_only_in_moves(before.game)))
 }
 
 // Whether each person who hadn't moved still hasn't, and has lost no voice.
@@ -88,7 +88,7 @@ spec fn Park.leaves_people_alone(self, earlier: Park) -> Bool {
   }
 }
 
-// The round that's open, or whose pause this is.
+// The round that's open, or whose pause this is. It's 0 before the first.
 spec fn last_opened(sitting: Sitting) -> Int {
   if sitting.phase is :calling { sitting.game.round } else { sitting.game.round - 1 }
 }

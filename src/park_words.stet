@@ -40,7 +40,7 @@ pub fn Park.view(self, member: Name, now: MonotonicTime) -> Text {
 
 // What this member sees of a game as a round opens, or on asking to look.
 fn view_of_game(sitting: Sitting, member: Name, now: MonotonicTime) -> Text {
-  if sitting.phase is :pausing { return "The round is over. Wait a moment.\n" }
+  if sitting.phase is not :calling { return "The round is over. Wait a moment.\n" }
   bay = sitting.bay_of(member)
   seconds = max((sitting.phase_ends - now).ms(), 0).ceil_div(1000)
   prompt = if sitting.game.is_awaited(bay) {
