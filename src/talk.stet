@@ -3,7 +3,7 @@ import net
 import shared_state
 import tasks
 import server/listener
-import ./command { parse_command }
+import ./command { BadLine, Name, ParkCommand, parse_command }
 import ./help
 import ./routes
 import ./sender { Sender }
@@ -24,6 +24,7 @@ pub fn options(idle_time: Duration, lost_time: Duration) -> listener.Options {
 }
 
 const greeting = "Welcome to Leaving When Full. Type join NAME to play, or help for the rules.\n"
+const goodbye = "Goodbye.\n"
 
 const shown_out =
   "Sorry: that isn't a command. Connect again, and type join NAME or help. Goodbye.\n"
@@ -46,28 +47,43 @@ pub fn handle_connection(edit connection: listener.Connection, lost_time: Durati
   serve_player(edit connection, membership.player, lost_time)
 }
 
+// What a line asks of the server.
+type Request =
+  | nothing
+  | reply(Text)  // A visitor and a player get the same answer.
+  | quit
+  | not_a_command
+  | join(name: Name, park: Name)
+  | in_park(ParkCommand)
+
+fn request_in(line: [u8]) -> Request {
+  if line.trim().is_empty() { return :nothing }
+  command = parse_command(line) catch e {
+    return if e is :not_a_command { :not_a_command } else { :reply(sorry(e.explanation())) }
+  }
+
+  match take command {
+    :help => :reply(help.rules())
+    :map => :reply(routes.describe_routes())
+    :quit => :quit
+    :join(name, park) => :join(name, park)
+    :in_park(action) => :in_park(action)
+  }
+}
+
 // Answers a visitor until they join a park. Returns none if the connection should end instead.
 fn serve_visitor(edit connection: listener.Connection) -> Membership? {
   loop {
     connection.mark_idle()
-    line = connection.read_line(max_line_size)
-    if line.trim().is_empty() { continue }
-    command = parse_command(line) catch e {
-      // The client may be speaking some other protocol.
-      if e is :not_a_command {
-        connection.send(shown_out)
+    match request_in(connection.read_line(max_line_size)) {
+      :nothing => {}
+      :reply(text) => connection.send(text)
+      :quit => {
+        connection.send(goodbye)
         return none
       }
-
-      connection.send(sorry(e.explanation()))
-      continue
-    }
-
-    match command {
-      :help => connection.send(help.rules())
-      :map => connection.send(routes.describe_routes())
-      :quit => {
-        connection.send("Goodbye.\n")
+      :not_a_command => {
+        connection.send(shown_out)  // The client may be speaking some other protocol.
         return none
       }
       :in_park(_) => connection.send(sorry("first type join NAME"))
@@ -103,16 +119,11 @@ fn serve_player(edit connection: listener.Connection, player: Player, lost_time:
     }
 
     last_line = Clock.monotonic()
-    if line.trim().is_empty() { continue }
-    command = parse_command(line) catch e {
-      tell(player, sorry(e.explanation()))
-      continue
-    }
-
-    match command {
-      :help => tell(player, help.rules())
-      :map => tell(player, routes.describe_routes())
-      :quit => return sender.send("Goodbye.\n")
+    match request_in(line) {
+      :nothing => {}
+      :reply(text) => tell(player, text)
+      :quit => return sender.send(goodbye)
+      :not_a_command => tell(player, sorry(BadLine.not_a_command.explanation()))
       :join(_, _) => tell(player, sorry("you're already in a park"))
       :in_park(action) => {
         shared_state.change(Shared, (state, tx) => state.run(edit tx, player, action)) catch e {
