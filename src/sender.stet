@@ -40,23 +40,24 @@ pub fn Sender.hold(edit self, text: Str) {
 pub fn Sender.send(edit self, text: Str) {
   output = replace(edit @held, "") + text
   var unsent = output.bytes
-  @check_progress()
   while not unsent.is_empty() {
+    @check_for_dead_line()
     if @wait is none { @wait = Wait(@written, Clock.monotonic()) }
     (ending, count) = net.write_counted(@socket, unsent, check_interval)
     if ending is not (:sent | :timed_out) or tasks.is_canceled() { fail listener.EndReason.aborted }
     @written += count
     unsent = unsent[count..]
-    @check_progress()
   }
 }
 
-// How soon `send` has to be called again, even with nothing to send.
+// How soon `check_for_dead_line` has to be called again.
 pub fn Sender.time_until_check(self) -> Duration {
   if @wait is some(wait) { wait.next_check - Clock.monotonic() } else { forever }
 }
 
-fn Sender.check_progress(edit self) {
+// Fails with `:aborted` if the player is lost. A line can be dead long after `send` has returned,
+// so keep calling this while there's nothing to send.
+pub fn Sender.check_for_dead_line(edit self) {
   edit wait = @wait else return
   now = Clock.monotonic()
   if now < wait.next_check { return }

@@ -110,10 +110,15 @@ fn serve_player(edit connection: listener.Connection, player: Player, lost_time:
     if outbox.is_last { return sender.send(outbox.text) }
 
     // The replies to lines that came together go out together.
-    if is_line_ready(connection) { sender.hold(outbox.text) } else { sender.send(outbox.text) }
+    if is_line_ready(connection) {
+      sender.hold(outbox.text)
+    } else {
+      sender.send(outbox.text)
+      sender.check_for_dead_line()  // The wait below ends in time for the next check.
+    }
 
     connection.mark_idle()
-    line = connection.read_line_or(max_line_size, player.output_key(), () => true) else {
+    line = read_line_without_waiting(edit connection, player) else {
       wait_for_activity(edit connection, player, last_line, sender.time_until_check())
       continue
     }
@@ -137,6 +142,13 @@ fn serve_player(edit connection: listener.Connection, player: Player, lost_time:
 // Whether the next line can be read without waiting or failing.
 fn is_line_ready(connection: listener.Connection) -> Bool {
   connection.buffered().first_items(max_line_size + 1).has('\n')
+}
+
+// Returns none if no whole line has arrived. `read_line_or` stops waiting once its test is true, so
+// this one never waits. That's left to `wait_for_activity`, because the listener's own wait can't
+// be timed by the park's idle time, or by the Sender's next check.
+fn read_line_without_waiting(edit connection: listener.Connection, player: Player) -> List<u8>? {
+  connection.read_line_or(max_line_size, player.output_key(), () => true)
 }
 
 // Waits up to `max_wait` for more input, for something to send, or for the player's idle time to
