@@ -6,9 +6,9 @@
 import net
 import tasks
 import server/listener
+import ./buffers { max_held_size }
 
 const check_interval = 250ms  // A lost player is noticed up to two of these late.
-const max_held_size = 64 << 10
 
 // The player's machine had `received` bytes at `since`, and hasn't been seen to receive more.
 data Wait { received: Int, since: MonotonicTime, next_check: MonotonicTime }

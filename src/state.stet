@@ -2,10 +2,10 @@
 // a draft, so if it fails or panics, the state stays as it was and the other players carry on.
 import shared_state { SharedState, Table, Tx, Visitor }
 import tasks
+import ./buffers { max_outbox_size }
 import ./command { Name, ParkCommand }
 import ./park { Letter, Park, Schedule }
 
-const max_outbox_size = 64 << 10  // A player who falls further behind than this is disconnected.
 const clock_tick = 250ms
 const output_added = tasks.Notify.new()
 

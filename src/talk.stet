@@ -3,6 +3,7 @@ import net
 import shared_state
 import tasks
 import server/listener
+import ./buffers { memory_per_connection }
 import ./command { BadLine, Name, ParkCommand, parse_command }
 import ./help
 import ./routes
@@ -15,9 +16,9 @@ const last_chance = 100ms  // how long to listen for a line before dropping a si
 pub fn options(idle_time: Duration, lost_time: Duration) -> listener.Options {
   listener.Options {
     files_per_connection: 0,
-    memory_per_connection: 128 << 10,  // an outbox, and the one before it that's being sent
-    idle_timeout: idle_time,           // for a visitor
-    write_timeout: lost_time,          // for a visitor
+    memory_per_connection,
+    idle_timeout: idle_time,   // for a visitor
+    write_timeout: lost_time,  // for a visitor
     shutdown_timeout: 4s,
     limits: tasks.Limits { cpu: :per_slice(10s), memory: 1 << 20 },
   }
