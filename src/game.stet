@@ -19,14 +19,14 @@ const newcomers_per_bus = 3
 pub type PlayerCount = Int where min_players <= it <= max_players
 pub type Voice = Int where 0 <= it <= full_voice
 pub type Move = call(Call) | rest
-pub type Refusal = on_the_road | already_moved | too_hoarse(Voice)
+pub type MoveRefusal = on_the_road | already_moved | too_hoarse(Voice)
 
 // A call in a round that has been played, which is no longer a secret.
 pub data PlayedCall { call: Call, round: Int }
 
 pub type Event =
   | arrived(bay: Size, arrival: Arrival)
-  | came_back(bay: Size)
+  | ended_trip(bay: Size)
   | called(bay: Size, call: Call, reach: Int, boarded: Int)
   | rested(bay: Size)
   | stranded(bay: Size, count: Size)
@@ -111,7 +111,7 @@ pub spec fn Game.differs_only_in_moves(self, other: Game) -> Bool {
 }
 
 // Notes a conductor's secret move, or says why not. The first move of a round is final.
-pub fn Game.submit(edit self, bay: Size, move: Move) -> Refusal? {
+pub fn Game.submit(edit self, bay: Size, move: Move) -> MoveRefusal? {
   require bay < @buses.size
   claim identical(self, Game { ..old self, moves: @moves })
 
@@ -199,7 +199,8 @@ pub fn Game.play_round(edit self) -> List<Event> uses nothing {
   set_signs(edit @buses, edit @crowd, calls, @round, edit events)
   board_crowd(edit @buses, edit @crowd, calls, @round, edit events)
   move_buses(edit @buses, edit events)
-  lose_impatient(edit @buses, edit @crowd, @round, edit events)
+  unload_fed_up_riders(edit @buses, edit @crowd, @round, edit events)
+  let_crowd_give_up(edit @crowd, @round, edit events)
   @round += 1
   @add_newcomers()
   events
@@ -278,14 +279,14 @@ fn move_buses(edit buses: List<Bus>, edit events: List<Event>) {
   for bay, edit bus in buses {
     if bus.is_on_road {
       events.push(:arrived(bay, bus.drive()))
-      if not bus.is_on_road { events.push(:came_back(bay)) }
+      if not bus.is_on_road { events.push(:ended_trip(bay)) }
     } else if bus.leave_if_full() is some(destination) {
       events.push(:departed(bay, destination))
     }
   }
 }
 
-fn lose_impatient(
+fn unload_fed_up_riders(
   edit buses: List<Bus>,
   edit crowd: List<Waiting>,
   round: Int,
@@ -300,6 +301,11 @@ fn lose_impatient(
     if not fed_up.is_empty() { events.push(:lost_patience(bay, fed_up.size)) }
     return_to_crowd(edit crowd, fed_up, bay, round)
   }
+}
+
+// Those who have stood for as long as they will walk away.
+fn let_crowd_give_up(edit crowd: List<Waiting>, round: Int, edit events: List<Event>) {
+  claim if is_queue(old crowd, round) { is_queue(crowd, round) }
 
   count_before = crowd.size
   crowd.retain(waiting => round - waiting.since_round + 1 < crowd_patience)

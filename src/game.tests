@@ -48,7 +48,7 @@ test "a full bus leaves at once, and is paid only when its riders get there" {
 
   events = game.play([])
   expect events.has(:arrived(0, Arrival { stop: :kireka, rider_count: 8, fares: 40 }))
-  expect events.has(:came_back(0)) and game.is_awaited(0)
+  expect events.has(:ended_trip(0)) and game.is_awaited(0)
 }
 
 test "impatient riders climb off, won't get back on, and take a rival's bus" {
@@ -137,7 +137,7 @@ test "a call is a bus's last only once it's played, and stays so through a trip 
   expect game.submit(0, :call(shout)) is none
   expect game.last_calls == [none, none, none]
   expect game.play([]).has(:departed(0, :nakawa))
-  expect game.play([]).has(:came_back(0))
+  expect game.play([]).has(:ended_trip(0))
   _ = game.play([(0, :rest)])
   expect game.last_calls == [PlayedCall { call: shout, round: 1 }, none, none]
 }

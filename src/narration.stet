@@ -41,7 +41,7 @@ fn describe_event(event: Event, names: [Text]) -> Text {
       riders = passengers(arrival.rider_count)
       "{names[bay]} drops {riders} at {arrival.stop.name}, and is paid {coins(arrival.fares)}."
     }
-    :came_back(bay) => "{names[bay]} is back in the park."
+    :ended_trip(bay) => "{names[bay]} is back in the park."
     :lost_patience(bay, count) =>
       "Tired of waiting, {passengers(count)} climbed off {names[bay]}'s bus."
     :gave_up(count) => "{passengers(count)} gave up and walked."

@@ -27,7 +27,7 @@ test "the other events, and how far each call was heard, are put into words too"
     :called(2, call, 3, 2),
     :rested(1),
     :arrived(0, Arrival { stop: :nakawa, rider_count: 0, fares: 0 }),
-    :came_back(2),
+    :ended_trip(2),
     :gave_up(4),
   ]
   expect describe_events(events, names).lines() == [

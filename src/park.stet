@@ -8,7 +8,7 @@ part park_terms, park_actions, park_order, park_secrecy
 
 import ./command { Name, Round }
 import ./computer { Style, choose_move }
-import ./game { Game, Move, PlayerCount, max_players, min_players }
+import ./game { Game, Move, MoveRefusal, PlayerCount, max_players, min_players }
 import ./narration
 
 pub data Letter { to: Name, text: Text }
@@ -46,7 +46,7 @@ pub type Refusal =
   | between_rounds
   | wrong_round(open: Int, named: Round)
   | unnamed_round(open: Int)
-  | bad_move(game.Refusal)
+  | bad_move(MoveRefusal)
 
 pub fn Park.new() -> Park { Park {} }
 

@@ -137,7 +137,7 @@ pub fn PlainGame.play_round(edit self) -> List<Event> {
   for bay, edit bus in @buses {
     if not bus.stops_ahead.is_empty() {
       events.push(:arrived(bay, bus.make_stop()))
-      if bus.stops_ahead.is_empty() { events.push(:came_back(bay)) }
+      if bus.stops_ahead.is_empty() { events.push(:ended_trip(bay)) }
     } else if bus.riders.size == 8 and bus.destination is some(destination) {
       bus.stops_ahead = road_to(destination)
       events.push(:departed(bay, destination))
