@@ -2,6 +2,8 @@
 //
 // A move is only noted when it arrives, in a field that no other module can read. Everything else
 // happens in `play_round`, which sees the moves by bay and not by when they came.
+part game_order
+
 import random
 import ./boarding { Waiting, answered_call, board, is_queue, signs_match }
 import ./bus { Arrival, Bus, Rider, has_moved_on }
@@ -43,7 +45,7 @@ pub type Game {
   pub readonly crowd: List<Waiting> = [],  // whoever has stood longest comes first
   moves: List<Move?>,
   rng: random.Rng,
-  passengers_so_far: Int = 0,
+  passengers_so_far: Int = 0,  // No rule uses this. It only gives each newcomer her `id`.
 }
   claim @buses.size > 0 and @voices.size == @buses.size and @moves.size == @buses.size
   claim @last_calls.size == @buses.size
@@ -130,20 +132,6 @@ pub fn Game.submit(edit self, bay: Size, move: Move) -> MoveRefusal? {
   if move is :call(call) and call.loudness > @voices[bay] { return :too_hoarse(@voices[bay]) }
   @moves[bay] = move
   none
-}
-
-// Swapping two conductors' moves changes neither the game nor the answers that they get. Such swaps
-// lead from any order of arrival to any other.
-pub fn moves_commute(game: Game, a: Size, a_move: Move, b: Size, b_move: Move) -> ProofOnly<Bool> {
-  require a < game.buses.size, b < game.buses.size, a != b
-  claim result
-
-  var a_first = game, b_first = game
-  a_early = a_first.submit(a, a_move)
-  b_late = a_first.submit(b, b_move)
-  b_early = b_first.submit(b, b_move)
-  a_late = b_first.submit(a, a_move)
-  proof_only(identical(a_first, b_first) and a_early == a_late and b_early == b_late)
 }
 
 fn call_of(move: Move?) -> Call? {

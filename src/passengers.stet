@@ -8,7 +8,7 @@ pub const max_patience = 4
 pub const fare_weight = 2  // A coin of fare puts a passenger off as much as this many empty seats.
 
 pub data Passenger {
-  id: Int,
+  id: Int,  // No rule uses this. Tests follow her by it, to see that nobody is lost or doubled.
   stop: Stop,
   row: Row,
   purse: Int,     // the highest fare that she'll pay
