@@ -1,3 +1,4 @@
+import ./helpers { buses_for }
 import ./routes { Stop }
 
 fn crowd_for(stop: Stop, count: Size) -> List<Waiting> {
@@ -9,11 +10,7 @@ fn crowd_for(stop: Stop, count: Size) -> List<Waiting> {
 
 // Returns the ids of the riders in each bus, and of those who were left standing.
 fn outcome(crowd: [Waiting], calls: [Call?]) -> (List<List<Int>>, List<Int>) {
-  var buses = calls.map(_ => Bus.new())
-  for bay, call in calls {
-    if call is some(made) { _ = buses[bay].set_sign(made.destination) }
-  }
-
+  var buses = buses_for(calls)
   standing = board(edit buses, crowd, calls, 1)
   riders = buses.map(bus => bus.riders.map(rider => rider.passenger.id))
   (riders, standing.map(waiting => waiting.passenger.id))

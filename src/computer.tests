@@ -1,22 +1,19 @@
 import ./calls { Fare }
-
-fn call(destination: Stop, fare: Fare, loudness: Loudness) -> Move {
-  :call(Call { destination, fare, loudness })
-}
+import ./helpers { calling }
 
 fn glance_of(crowd: [Stop], voice: Voice = 20, bound_for: Stop? = none) -> Glance {
   Glance { voice, bound_for, waiting: Stop.all.map(stop => crowd.count(one => one == stop)) }
 }
 
 test "each style has its fare and its loudness" {
-  expect Style.cheap.decide(glance_of([:mukono])) == call(:mukono, 4, 4)
-  expect Style.steady.decide(glance_of([:nateete])) == call(:nateete, 4, 5)
-  expect Style.loud.decide(glance_of([:kibuye])) == call(:kibuye, 3, 7)
+  expect Style.cheap.decide(glance_of([:mukono])) == calling(:mukono, 4, 4)
+  expect Style.steady.decide(glance_of([:nateete])) == calling(:nateete, 4, 5)
+  expect Style.loud.decide(glance_of([:kibuye])) == calling(:kibuye, 3, 7)
 }
 
 test "a hoarse conductor calls with all the voice it has, and rests with less than 4" {
-  expect Style.loud.decide(glance_of([:kibuye], voice: 6)) == call(:kibuye, 3, 6)
-  expect Style.steady.decide(glance_of([:kibuye], voice: 4)) == call(:kibuye, 3, 4)
+  expect Style.loud.decide(glance_of([:kibuye], voice: 6)) == calling(:kibuye, 3, 6)
+  expect Style.steady.decide(glance_of([:kibuye], voice: 4)) == calling(:kibuye, 3, 4)
   expect each(Style.all).decide(glance_of([:kibuye], voice: each(0..4))) == :rest
 }
 
@@ -34,7 +31,7 @@ test "a tie goes to the destination that's listed first, even with nobody waitin
 test "a conductor keeps its destination just if it has riders" {
   (fare, destination) = each<(Fare, Stop)>((1, :nakawa), (9, :ntinda))
   var game = Game.new(3, 15, 7)
-  expect game.submit(0, call(:nakawa, fare, 5)) is none
+  expect game.submit(0, calling(:nakawa, fare, 5)) is none
   _ = game.play_round()
   expect game.buses[0].sign == :nakawa and game.buses[0].riders.is_empty() == (fare == 9)
   expect choose_move(:steady, game, 0) is :call(made) and made.destination == destination

@@ -4,14 +4,9 @@ import random
 import ./calls { Call }
 import ./command { Name, Round }
 import ./computer { Style }
+import ./helpers { news_at, row_of }
 import ./park { Letter, Park, Schedule }
 import ./routes { Stop }
-
-// The words that follow a conductor's or a stop's name, in its line of the board.
-fn row_of(board: Str, name: Str) -> List<Text> {
-  line = board.lines().first_where(line => line.starts_with("  ") and line.words().first() == name)
-  (line else panic("no {name}")).words().list()[1..].map(word => Text(word))
-}
 
 const roads: List<List<Text>> = [
   ["nakawa"],
@@ -77,14 +72,6 @@ fn random_move(
   }
 
   "calls {destination.name} for {call.fare} at loudness {call.loudness},"
-}
-
-// Advances the park, and returns what ann is told.
-fn news_at(edit park: Park, now: MonotonicTime) -> Text {
-  var mail = List<Letter>()
-  park.advance(now, edit mail)
-  expect mail.all(letter => park.people().has(letter.to))
-  mail.filter(letter => letter.to == "ann").map(letter => letter.text).join("")
 }
 
 // A person has no style, unless they're away. `reminder` is what they should be told on coming

@@ -1,9 +1,5 @@
-import ./calls { Fare, Loudness }
+import ./helpers { calling }
 import ./passengers { Passenger }
-
-fn call(destination: Stop, fare: Fare, loudness: Loudness) -> Move {
-  :call(Call { destination, fare, loudness })
-}
 
 // A game of three, with only these people in the park.
 fn game_with(count: Size, stop: Stop, patience: Int = 2) -> Game {
@@ -41,7 +37,7 @@ test "a third of each round's newcomers are a party for one stop, and each draws
 
 test "a full bus leaves at once, and is paid only when its riders get there" {
   var game = game_with(8, :kireka)
-  expect game.play([(0, call(:kireka, 5, 3))]).has(:departed(0, :kireka))
+  expect game.play([(0, calling(:kireka, 5, 3))]).has(:departed(0, :kireka))
   expect game.submit(0, :rest) == :on_the_road
   _ = game.play([])
   expect game.buses[0].takings == 0
@@ -53,24 +49,24 @@ test "a full bus leaves at once, and is paid only when its riders get there" {
 
 test "impatient riders climb off, won't get back on, and take a rival's bus" {
   var game = game_with(3, :nakawa)
-  _ = game.play([(0, call(:nakawa, 1, 3))])
+  _ = game.play([(0, calling(:nakawa, 1, 3))])
   expect not game.play([]).has(:lost_patience(0, 3))
   expect game.play([]).has(:lost_patience(0, 3))
-  _ = game.play([(0, call(:nakawa, 1, 9)), (1, call(:nakawa, 9, 3))])
+  _ = game.play([(0, calling(:nakawa, 1, 9)), (1, calling(:nakawa, 9, 3))])
   expect game.buses.map(bus => bus.riders.size) == [0, 3, 0]
 }
 
 test "riders who are stranded by a new destination can board a rival in the same round" {
   var game = game_with(3, :kireka)
-  _ = game.play([(0, call(:kireka, 3, 3))])
-  expect game.play([(0, call(:entebbe, 3, 3)), (2, call(:mukono, 6, 3))]).has(:stranded(0, 3))
+  _ = game.play([(0, calling(:kireka, 3, 3))])
+  expect game.play([(0, calling(:entebbe, 3, 3)), (2, calling(:mukono, 6, 3))]).has(:stranded(0, 3))
   expect game.buses.map(bus => bus.riders.map(rider => Int(rider.fare))) == [[], [], [6, 6, 6]]
 }
 
 test "a higher fare doesn't apply to those who are already aboard" {
   var game = game_with(2, :kireka)
-  _ = game.play([(0, call(:kireka, 3, 3))])
-  _ = game.play([(0, call(:kireka, 9, 3))])
+  _ = game.play([(0, calling(:kireka, 3, 3))])
+  _ = game.play([(0, calling(:kireka, 9, 3))])
   expect game.buses[0].riders.map(rider => Int(rider.fare)) == [3, 3]
 }
 
@@ -86,19 +82,19 @@ test "a passenger whom nobody takes gives up after four rounds" {
 fn game_after_climbing_off(last_move: Move) -> Game {
   var game = game_with(5, :nakawa)
   for edit waiting in game.crowd[3..] { waiting.passenger.stop = :entebbe }
-  _ = game.play([(0, call(:nakawa, 1, 3))])
+  _ = game.play([(0, calling(:nakawa, 1, 3))])
   _ = game.play([])
   _ = game.play([(0, last_move)])
   game
 }
 
 test "a rider who climbs off goes to the back of the crowd" {
-  game = game_after_climbing_off(each(Move.rest, call(:kibuye, 1, 3)))
+  game = game_after_climbing_off(each(Move.rest, calling(:kibuye, 1, 3)))
   expect game.crowd.map(waiting => waiting.passenger.id) == [-4, -5, -1, -2, -3]
 }
 
 test "the round in which a rider climbs off is the first of the four that she'll stand" {
-  var game = game_after_climbing_off(each(Move.rest, call(:kibuye, 1, 3)))
+  var game = game_after_climbing_off(each(Move.rest, calling(:kibuye, 1, 3)))
   for still_standing in [3, 3, 0] {
     _ = game.play([])
     expect game.crowd.size == still_standing
@@ -107,16 +103,16 @@ test "the round in which a rider climbs off is the first of the four that she'll
 
 test "calls use up voice, and rest brings some back" {
   var game = game_with(0, :kireka)
-  for _ in 0..2 { _ = game.play([(0, call(:kireka, 3, 9))]) }
-  expect game.submit(0, call(:kireka, 3, 3)) == :too_hoarse(2)
-  _ = game.play([(0, call(:kireka, 3, 2))])
+  for _ in 0..2 { _ = game.play([(0, calling(:kireka, 3, 9))]) }
+  expect game.submit(0, calling(:kireka, 3, 3)) == :too_hoarse(2)
+  _ = game.play([(0, calling(:kireka, 3, 2))])
   _ = game.play([(0, :rest)])
   expect game.voices == [2, 20, 20]
 }
 
 test "a conductor gets voice back on the road too" {
   var game = game_with(8, :mukono)
-  expect game.play([(0, call(:mukono, 5, 9))]).has(:departed(0, :mukono))
+  expect game.play([(0, calling(:mukono, 5, 9))]).has(:departed(0, :mukono))
   for voice in [13, 15, 17] {
     expect game.buses[0].is_on_road
     _ = game.play([])
@@ -127,7 +123,7 @@ test "a conductor gets voice back on the road too" {
 test "the first move of a round is final" {
   var game = game_with(1, :kireka)
   expect game.submit(0, :rest) is none
-  expect game.submit(0, call(:kireka, 3, 3)) == :already_moved
+  expect game.submit(0, calling(:kireka, 3, 3)) == :already_moved
   expect game.play([]).has(:rested(0))
 }
 
@@ -144,7 +140,7 @@ test "a call is a bus's last only once it's played, and stays so through a trip 
 
 test "at the end, a bus that has left is paid and one that hasn't is not" {
   var game = game_with(15, :entebbe)
-  _ = game.play([(0, call(:entebbe, 5, 4)), (1, call(:entebbe, 6, 4))])
+  _ = game.play([(0, calling(:entebbe, 5, 4)), (1, calling(:entebbe, 6, 4))])
   _ = game.finish_trips()
   expect game.buses.map(bus => bus.takings) == [40, 0, 0]
 }

@@ -1,5 +1,6 @@
 import random
 import ./bus { Arrival }
+import ./helpers { row_of }
 
 const names: List<Text> = ["ann", "bob", "cy"]
 
@@ -59,26 +60,20 @@ fn game_after(rounds: RoundsPlayed, seed: Int) -> Game {
   game
 }
 
-// The words that follow a conductor's or a stop's name, in its line of the board.
-fn row_of(game: Game, name: Str) -> List<Text> {
-  board = describe_round(game, names)
-  line = board.lines().first_where(line => line.words().first() == name) else panic("no {name}")
-  line.words().list()[1..].map(word => Text(word))
-}
-
 test "the board counts each passenger under her stop and her row" (
   rounds: RoundsPlayed,
   seed: Int,
 ) {
   game = game_after(rounds, seed)
-  expect row_of(game, "waiting") == ["for", "front", "middle", "back", "can", "pay"]
+  board = describe_round(game, names)
+  expect row_of(board, "waiting") == ["for", "front", "middle", "back", "can", "pay"]
   for stop in Stop.all {
     cells = [Row.front, :middle, :back].map(row => {
       count = game.crowd.count(one => (one.passenger.stop, one.passenger.row) == (stop, row))
       if count == 0 { Text(".") } else { "{count}" }
     })
 
-    expect row_of(game, stop.name) == cells + ["{stop.distance + 2}", "to", "{stop.distance + 6}"]
+    expect row_of(board, stop.name) == cells + ["{stop.distance + 2}", "to", "{stop.distance + 6}"]
   }
 }
 
@@ -102,9 +97,10 @@ fn foretell(game: Game, bay: Size) -> Text {
 
 test "what the board says of each bus comes true" (rounds: RoundsPlayed, seed: Int) {
   game = game_after(rounds, seed)
-  expect row_of(game, "conductor") == ["coins", "voice", "bus"]
+  board = describe_round(game, names)
+  expect row_of(board, "conductor") == ["coins", "voice", "bus"]
   for bay, name in names {
-    expect row_of(game, name).join(" ")
+    expect row_of(board, name).join(" ")
       == "{game.buses[bay].takings} {game.voices[bay]} {foretell(game, bay)}"
   }
 }

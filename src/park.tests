@@ -1,6 +1,7 @@
 import random
 import tasks
 import ./calls { Call }
+import ./helpers { news_at }
 
 const schedule = Schedule { rounds: 2, round_time: 45s, pause: 2s }
 const shout: Move = :call(Call { destination: :mukono, fare: 9, loudness: 3 })
@@ -17,9 +18,7 @@ fn park_of(names: [Name]) -> Park {
 // Lets time pass, and returns what ann is told.
 fn Park.after(edit self, time: Duration) -> Text {
   _ = tasks.sleep(time)
-  var mail = List<Letter>()
-  @advance(Clock.monotonic(), edit mail)
-  mail.filter(letter => letter.to == "ann").map(letter => letter.text).join("")
+  news_at(edit self, Clock.monotonic())
 }
 
 fn Park.play(edit self, name: Name, move: Move, round: Round? = none) -> List<Letter> {

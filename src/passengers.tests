@@ -1,4 +1,4 @@
-import ./calls { Fare, Loudness }
+import ./helpers { call }
 
 const to_kireka = Passenger {
   id: 1,
@@ -7,10 +7,6 @@ const to_kireka = Passenger {
   purse: 5,
   patience: 2,
   tie_seed: 0,
-}
-
-fn call(destination: Stop, fare: Fare, loudness: Loudness) -> Call? {
-  Call { destination, fare, loudness }
 }
 
 test "she boards a bus that goes to her stop or past it, and no other" {
@@ -35,13 +31,19 @@ test "she prefers the louder, the cheaper or the fuller bus" {
 }
 
 test "a coin off the fare is worth more than one empty seat, and less than three" {
-  calls = [call(:kireka, 4, 4), call(:kireka, 3, 4)]
+  calls: List<Call?> = [call(:kireka, 4, 4), call(:kireka, 3, 4)]
   expect to_kireka.choose_bay(calls, [4, 5], none, 1) == 1
   expect to_kireka.choose_bay(calls, [4, 7], none, 1) == 0
 }
 
 test "her best buses are all those that tie, except one that she has given up on" {
-  calls = [call(:kireka, 4, 4), none, call(:kireka, 4, 4), call(:kireka, 5, 4), call(:mukono, 3, 4)]
+  calls: List<Call?> = [
+    call(:kireka, 4, 4),
+    none,
+    call(:kireka, 4, 4),
+    call(:kireka, 5, 4),
+    call(:mukono, 3, 4),
+  ]
   expect to_kireka.best_bays(calls, [6, 8, 6, 6, 8], none) == [0, 2, 4]
   expect to_kireka.best_bays(calls, [6, 8, 6, 6, 8], 2) == [0, 4]
 }

@@ -1,10 +1,10 @@
 // Ties between buses fall evenly, whatever their bays.
 import random
 import ./boarding { Waiting, board }
-import ./bus { Bus }
 import ./calls { Call }
 import ./computer { choose_move }
 import ./game { Game, PlayerCount }
+import ./helpers { buses_for }
 import ./passengers { Passenger, random_passenger }
 
 const game_count = 2000
@@ -71,11 +71,7 @@ fn tied_bays(offers: [Offer]) -> List<Int> {
 // Which bus she boards if she's alone in the park, and they're all empty.
 fn bay_taken(passenger: Passenger, offers: [Offer], round: Int) -> Int {
   calls = offers.map(offer => offer.call())
-  var buses = calls.map(_ => Bus.new())
-  for bay, call in calls {
-    if call is some(made) { _ = buses[bay].set_sign(made.destination) }
-  }
-
+  var buses = buses_for(calls)
   _ = board(edit buses, [Waiting { passenger, since_round: round }], calls, round)
   buses.find_where(bus => not bus.riders.is_empty()) else panic("she took no bus")
 }
