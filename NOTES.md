@@ -70,4 +70,3 @@
   reset.
 - Part of a line doesn't end a player's silence, though it does a visitor's. A player whose idle time
   is up stays if their line arrives, or their game starts, in the next tenth of a second.
-- Without `--seed`, each game gets its own passengers.

@@ -1,26 +1,74 @@
 # Leaving When Full
 
-Three to six minibus conductors compete for the crowd in a taxi park. In each round, everyone
-secretly picks a destination, a fare and a loudness. A bus leaves only when its 8 seats are full,
-riders pay at their stops, and whoever has earned the most after 15 rounds wins.
+This is a server for a text game, which people play over TCP with a client such as `nc`. Three to six
+minibus conductors compete for the crowd in a taxi park. In each round, everyone secretly picks a
+destination, a fare and a loudness. A bus leaves only when its 8 seats are full, riders pay at their
+stops, and whoever has earned the most after 15 rounds wins.
 
-## Running it
+## A first game
+Build the server and start it. The seed brings the same passengers as in this example.
+
     stet build
-    tmp/main --listen 127.0.0.1:7000
+    tmp/main --listen 127.0.0.1:7000 --seed 7
 
-Each player connects with any line-by-line client, such as `nc 127.0.0.1 7000`, and types:
-
-    join ann
-    start
-    call mukono 4 5
-
-A game needs three conductors. To play alone, hire two that the server plays:
+In another terminal, connect with `nc 127.0.0.1 7000`. A game needs three conductors, so to play
+alone, join and then hire two that the server plays. Type these lines:
 
     join ann
     hire kato
     hire zed loud
     start
 
+The first round opens with the board:
+
+    === Round 1 of 15 ===
+      conductor     coins  voice  bus
+      ann               0     20  empty
+      kato              0     20  empty
+      zed               0     20  empty
+
+      waiting for   front middle   back  can pay
+      nakawa            2      2      1  3 to 7
+        ntinda          .      1      .  4 to 8
+        kireka          .      .      .  4 to 8
+          mukono        .      .      .  5 to 9
+      kibuye            .      .      1  3 to 7
+        nateete         2      3      1  4 to 8
+        kajjansi        1      .      .  4 to 8
+          entebbe       .      1      3  5 to 9
+    Your move, ann, within 45s: call DESTINATION FARE LOUDNESS, or rest.
+
+The top half shows what each conductor has earned, how much voice they have left to call with, and
+how full their bus is. Each bus has a *bay*, which is its place in that list. The bottom half counts the
+passengers who want each stop, by where they stand in the crowd, and a dot means nobody. The most
+that each of them will pay is somewhere in the range under "can pay". A stop is indented under the
+one before it on the road, so a bus for mukono also takes passengers for nakawa and kireka.
+
+Within 45 seconds, call mukono for a fare of 4, at a loudness of 5:
+
+    call mukono 4 5
+
+The computer conductors have already moved, so the round is played at once:
+
+    ann is ready.
+
+    --- What happened in round 1 ---
+      ann calls mukono for 4 at loudness 5, heard to the middle: 3 climb on.
+      kato calls nateete for 4 at loudness 5, heard to the middle: 0 climb on.
+      zed calls nateete for 4 at loudness 7, heard by all: 7 climb on.
+
+Over her rivals' din, ann's call carried only to the middle of the crowd. Four passengers for nakawa
+heard it, and the three who could pay 4 climbed on. Kato and zed called the same route for the same
+fare, but zed was louder, and took all seven who were waiting for kibuye and nateete.
+
+Nobody has earned anything yet, since no bus is full. Two seconds later, round 2's board shows ann
+with 15 voice and a bus that's "3/8 for mukono". She needs five more riders before those three lose
+patience.
+
+To play with friends, listen on an address that they can reach. Each of them connects and joins under
+a name of their own, and then anyone types `start`.
+
+## Commands and options
 | Command | What it does |
 |-|-|
 | `join NAME [PARK]` | Joins a park, which is `old` unless you name one. Each park has its own game. During one that you left, it takes your bus back |
@@ -32,31 +80,18 @@ A game needs three conductors. To play alone, hire two that the server plays:
 | `call mukono 4 5 round 2`, `rest round 2` | The same moves, for that round and no other |
 | `look`, `map`, `help`, `quit` | Shows the board, the routes or the rules, or leaves |
 
-The server's options are `--rounds 15`, `--round-time 45s`, `--pause 2s` (between rounds),
-`--idle-time 10m`, `--lost-time 1m` and `--seed N`, which gives games with equally many conductors
-the same passengers.
+| Server option | What it sets | Default |
+|-|-|-|
+| `--listen ADDRESS:PORT` | Where players connect | It has to be given |
+| `--rounds N` | How many rounds a game has | 15 |
+| `--round-time TIME` | How long conductors have to move | 45s |
+| `--pause TIME` | The gap between rounds | 2s |
+| `--idle-time TIME` | How long you may be silent outside a game | 10m |
+| `--lost-time TIME` | How long your machine may receive none of what it's sent | 1m |
+| `--seed N` | Gives games with equally many conductors the same passengers | Each game gets its own |
 
-While your park has no game, or before you join one, you're disconnected once you've been silent for
-the idle time, which has to be over 0s. That counts from your own last line, even a blank or refused
-one, or from the end of your park's last game if that's later. During a game, you may be silent for
-any time. While you've stopped reading and the server can't send to you, it can't see your lines
-either. You then stay, even past your idle time, until you catch up or the lost time is up.
-
-The lost time has to be over 0s too. Once something sent to you has waited that long, with none of
-what's waiting getting through to your machine, you leave as if you had hung up, at most two seconds
-later. That holds in a game or between games, however little is waiting. As long as your machine
-receives what's sent, you needn't type anything. If you stop reading, it receives until its buffer is
-full, and may take no more until you've read most of that. So a very slow reader who is that far
-behind can be dropped too. The system may give up on a dead line before a long lost time is up: after
-a few minutes with nothing waiting, or else about a quarter of an hour.
-
-The server saves nothing. It has no passwords or encryption, so anyone who can reach it can join a
-park that isn't playing, and anyone in a park may start its game. There's no cap for one address,
-since a club may share one, so one address can take nearly every connection.
-
-Between games, joining, leaving, hiring and firing have no limit in pace. Everyone is told of each, so
-a flood of them can put a slow reader 64 KB behind, which drops them. One person may keep a park to
-themselves, even `old`, by playing alone and starting each game at once. Others are told to try another.
+A game has at least one round, and every time but the pause has to be over 0s. The server exits with
+2 for a bad option, and with 1 if it can't listen.
 
 ## The rules
     park -+- nakawa -+- ntinda
@@ -131,6 +166,31 @@ in the park, you may move, and the round waits for you, though it gets no more t
   is announced. A further join is told to wait for the next round. Its connection stays open, and
   nobody else is told. Each bus has its own count, which starts afresh as each round opens, and
   refused joins don't count. Anyone who uses your name while you're away uses up your returns.
+
+## Connections and their limits
+**Silence.** While your park has no game, or before you join one, you're disconnected once you've been
+silent for the idle time. That counts from your own last line, even a blank or refused one, or from
+the end of your park's last game if that's later. During a game, you may be silent for any time. While
+you've stopped reading and the server can't send to you, it can't see your lines either. You then
+stay, even past your idle time, until you catch up or the lost time is up.
+
+**Dead lines and slow readers.** Once something sent to you has waited for the lost time, with none of
+what's waiting getting through to your machine, you leave as if you had hung up, at most two seconds
+later. That holds in a game or between games, however little is waiting. As long as your machine
+receives what's sent, you needn't type anything. If you stop reading, it receives until its buffer is
+full, and may take no more until you've read most of that. So a very slow reader who is that far
+behind can be dropped too. The system may give up on a dead line before a long lost time is up. It
+does so after a few minutes with nothing waiting, or else after about a quarter of an hour.
+
+**Who can get in.** The server saves nothing. It has no passwords or encryption, so anyone who can
+reach it can join a park that isn't playing, and anyone in a park may start its game. There's no cap
+for one address, since a club may share one, so one address can take nearly every connection. One
+person may keep a park to themselves, even `old`, by playing alone and starting each game at once.
+Others are told to try another.
+
+**Floods.** A player who falls 64 KB behind is dropped. Between games, joining, leaving, hiring and
+firing have no limit in pace. Everyone is told of each, so a flood of them can put a slow reader that
+far behind.
 
 ## What's proved
 The proofs are about the rules of a park and its game, with the map as it's written in

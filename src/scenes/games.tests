@@ -5,6 +5,27 @@ import ./helpers { outcome_in, receive, send, start_game }
 
 with scenarios
 
+const readme: [u8] = embed "../../README.md"
+
+// Whether README.md has this text as an indented block.
+fn is_in_readme(text: Str) -> Bool {
+  block = text.trim().lines().map(line => if line == "" { Text("") } else { "    {line}" })
+  readme.contains("\n\n{block.join("\n")}\n\n")
+}
+
+test "README.md's first game runs as it's shown" {
+  with_options([], () => {
+    typed = "join ann\nhire kato\nhire zed loud\nstart\n"
+    board = send("ann", typed).cut_text("Anyone may type start.\n").1 else panic("no game")
+    expect is_in_readme(typed) and is_in_readme(board)
+
+    call = "call mukono 4 5\n"
+    expect is_in_readme(call) and is_in_readme(send("ann", call))
+    wait(3s)
+    expect receive("ann").contains("  ann               0     15  3/8 for mukono\n")
+  })
+}
+
 test "a game is played from the first call to the result" {
   with_server(() => {
     expect send("visitor", "rest\n").contains("Sorry: first type join NAME.")
