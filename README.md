@@ -194,113 +194,94 @@ far behind.
 
 ## What's proved
 The proofs are about the rules of a park and its game, with the map as it's written in
-src/routes.stet. They cover the steps that finish, and most don't rule out a crash. The server's own
-work is only tested: that it reads each line, passes on the right name, move, round and time, checks
-each park's clock on time, and sends the right words to the right people.
+src/routes.stet. They cover the steps that finish, and most don't rule out a crash. The next section
+says what they leave to tests.
 
 **Boarding**
-- Whoever is newly aboard a bus after a round heard its call in that round. Its route includes her
-  stop, and she's down for the fare that was called, which she can afford. That her fare stays the
-  same while she waits, whatever is called later, is only tested.
+- Whoever boards a bus heard its call in that round. Its route includes her stop, and she's down for
+  the fare that was called, which she can afford.
+- She draws her bus from a list that has each of those she likes best exactly once, and no other.
 - When the crowd has chosen, nobody is left standing while a bus that suits her has room, apart from
-  the one that she avoids. That each round lets the crowd choose is only tested.
-- A passenger draws her bus from a list that has each of those she likes best exactly once, whatever
-  its bay, and no other. How much she likes a bus, and that the draw is even, are only tested.
-- No bus holds more riders than seats. A bus in the park leaves in a round exactly when it's full.
-- The crowd is always in order of how long each has stood, and nobody stands for a fifth round.
-  Riders who climb off go to the back, and count their rounds afresh. Who climbs off, and that nobody
-  walks away early, are only tested.
+  the one that she avoids.
+- No bus holds more riders than seats, and a bus in the park leaves exactly when it's full.
+- The crowd is in order of how long each has stood, and nobody stands for a fifth round. Riders who
+  climb off go to the back, and count their rounds afresh.
 - Calling louder never loses you a listener, and never wins one for a rival.
 
 **Fares and voice**
-- Every rider's stop is still ahead of her bus. In each round, a bus on the road makes its next
-  stop, just those who wanted it get off, and the bus earns exactly their fares. A bus in the park
-  earns nothing. The last trips pay the fares of everyone on the road, and no others.
+- Every rider's stop is still ahead of her bus. In each round, a bus on the road makes its next stop,
+  and earns exactly the fares of those who wanted it, who get off. A bus in the park earns nothing.
+  The last trips pay the fares of everyone on the road, and no others.
 - A call costs exactly its loudness, and is never accepted from a conductor with less voice left.
-  Everyone else gets 2 back, up to 20, even on the road.
+  Everyone else gets 2 back, up to 20.
 
-**Moves and the clock**
-- Your move goes to the bus that has your name, whoever has left, and to no other. It's accepted
-  exactly when the round is open and has time left, the move names that round (or none, with a pause
-  of 1s or more), and your bus is in the park, hasn't moved and has the voice for it.
-- A move that names its round is accepted in no other. Once such a move is accepted, a repeat is
-  refused and changes nothing for the rest of that game (src/park_order.stet). Which refusal it gets
-  is only tested. A move that names no round has no such protection: a late repeat can be played in
-  the next round.
-- If two players' moves both arrive in time, and each would be accepted alone, both are accepted in
-  either order, and leave the park the same (src/park_order.stet). A round's outcome depends on nothing
-  but the state of the game.
-- The park announces a move exactly when it accepts it. That an announced move is then played, however
-  its player's connection ends, is only tested.
+**Moves and time**
+- Your move goes to your own bus, and to no other. The park accepts and announces it exactly when the
+  round is open and has time left, the move names that round (or none, with a pause of 1s or more),
+  and your bus is in the park, hasn't moved and has the voice for it.
+- Once a move that names its round is accepted, a repeat changes nothing for the rest of that game.
+- If two players' moves arrive in time, and each would be accepted alone, either order leaves the park
+  the same. A round's outcome depends on nothing but the state of the game.
 - A park ends a round exactly when it finds that the time is up, or that no person who's still there
-  can move. Moving, leaving and coming back don't change the deadline. Setting that deadline is only
-  tested, and so is that a game has all its rounds, and then its last trips.
-
-**Silence**
-- Your idle time is up exactly when your park has no game, and both your last line and the end of its
-  last game are at least that long ago. Others' joining, leaving, hiring and firing don't restart it.
-  Noting when a line came, dropping you then and no sooner, and timing someone who hasn't joined are
-  only tested.
+  can move. Moving, leaving and coming back don't change the deadline.
+- A player's idle time is up exactly when their park has no game, and both their last line and the end
+  of its last game are at least that long ago.
 
 **Secrecy**
-- Whatever your move is, the park announces it in the same words. Until the round is played, what the
-  move was makes no difference to the park's answer to any join, leave, hire, fire, look, start or
-  move, including its refusals, or to when the round ends (src/park_secrecy.stet). That covers a
-  join that takes back the very bus that moved.
-- Unless your move ends the round, the server adds nothing to that announcement as it queues it for
-  the players. That it adds nothing to the park's other answers is only tested. Nothing checks how
-  long a reply takes.
+- Until the round is played, what your move was makes no difference to how it's announced, to when the
+  round ends, or to the park's answer to anything that anyone does, even taking your bus back.
+- Unless your move ends the round, the server queues that announcement and nothing more.
 
 **Computer conductors**
-- Its move depends only on its style, its voice, its load and destination, and how many wait for each
-  stop. That the board shows those, and which destination, fare and loudness it picks, are only tested.
-- It rests exactly when it has less than 4 voice, and never calls a route that misses one of its riders.
-- When computer conductors move, each one in the park makes the move that it would choose if nobody
-  had moved, and a stand-in plays as steady. The game checks that move as it does a person's, and
-  never refuses it. That they move as every round opens, in the styles that they were hired with, is
-  only tested.
-- As time passes in a game, a person who's there and hasn't moved is given no move and loses no voice.
-- Between games, a join is accepted exactly when the name is free and fewer than six people are there.
-  Joining, hiring and firing send no person home, and change nothing if they're refused. Which
-  conductor makes room, and that a park with no people is forgotten, are only tested.
+- A computer's move depends only on its style, its voice, its load and destination, and how many wait
+  for each stop. It rests exactly when it has less than 4 voice, and never calls a route that misses
+  one of its riders.
+- Each one makes the move that it would choose if nobody had moved, and a stand-in plays as steady.
+  The game checks that move as it does a person's, and never refuses it.
+- As time passes, a person who's there and hasn't moved is given no move and loses no voice.
 
-**Coming back**
-- During a game, a join is accepted exactly when a bus has that name, its conductor, person or hired,
-  is no longer in the park, and its count of returns is under three. That the server takes a person
-  out when their connection ends and no sooner, and never takes out a hired conductor during a game,
-  is only tested.
-- Each return adds one to that bus's count, and to no other. Refused joins, moves and leaving change
-  no count. As time passes, the counts go back to 0 exactly when another round opens.
-- Coming back puts you in your old place in the list, and changes nothing in the park but that count.
-  Like leaving, it touches no move, voice or deadline, so it can't give a bus a second move in a round.
-- Once a round is played, each call in it is remembered as its bus's last call, with the round's
-  number. A bus that didn't call keeps the one that it had. That a game starts with none is only tested.
+**Joining and coming back**
+- Between games, a join is accepted exactly when the name is free and fewer than six people are there.
+  Joining, hiring and firing send no person home, and change nothing if they're refused.
+- During a game, a join is accepted exactly when a bus has that name, its conductor is no longer in
+  the park, and its count of returns is under three. You get your old place, and that count goes up by
+  one. Nothing else in the park changes, so no bus gets a second move.
+- Moves and leaving change no such count, and they all go back to 0 exactly when another round opens.
+- Once a round is played, each call in it is its bus's last call. Other buses keep the one they had.
 
 ## What's only tested
-- **The rest of the rules.** Random games are played beside a plain version of the rules
-  (src/plain_game.tests), and have to agree on every move, event, rider and coin. That covers the map,
-  the 8 seats, preferences and patience, and that no passenger is lost or doubled. Other tests
-  cover who comes to the park.
-- **Ties.** For random sets of buses that tie, each has to get its share of passengers, and again in a
-  later round. Equal conductors have to do about equally well over 2,000 games (src/ties.tests).
-- **Computer conductors' calls.** In random games that people leave and come back to at random, each
-  one's move is worked out again from nothing but the printed board (src/computer_games.tests). Each
-  reminder of a last call is checked against what was announced.
-- **What players are told.** The board is checked against the game, and its "about to climb off" and
-  "back in" against what then happens.
-- **Secrecy on the wire.** The same scene is run with a call and with a rest, and every byte that the
-  others receive is compared. Each of the 648 possible calls is also made, and a rival has to get
-  the same one line.
-- **Repeats and silence on the wire.** A round's moves are sent in random orders, with random repeats,
-  delays and pauses, and two rounds have to come out the same. A player sits through random lines,
-  passersby and games, and has to be dropped in the second after her idle time is up.
-- **The lost time.** test/lost_lines.py drops every packet to a player of the built server, or leaves
-  her replies unread, and she has to leave on time. Quiet players and slow readers have to stay.
-- **Everything else around the game:** reading commands, the seed and the default schedule, the limits
-  on a connection, and players who act at once, hang up, come back or stop reading. test/run.stet
-  plays 50 games of six at once against the built server.
+**The server's own work is only tested.** That covers reading each line, passing on the right name,
+move, round and time, checking each park's clock on time, and sending the right words to the right
+people. It covers the options, the limits on a connection, dropping the silent and the lost, and
+taking a person out of their park when their connection ends and no sooner.
+
+**So is every rule that isn't listed above.** These are the ones that come closest to a proved rule:
+- Each round lets the crowd choose. A passenger likes a bus as much as the rules say, and her draw is
+  even. Her fare stays the same while she waits, and she climbs off or walks away at the right time.
+- Each round gets the right deadline, and a game has all its rounds and then its last trips.
+- An announced move is played however its player leaves, and a repeat gets the right refusal. A move
+  that names no round isn't protected from repeats, so a late one can be played in the next round.
+- Apart from a move's announcement, the server adds no secret to what the park says.
+- Computer conductors move as every round opens, in the styles that they were hired with. They pick
+  the destination, fare and loudness given above, from facts that the board shows.
+- The right conductor makes room for a person, no hired one is taken out during a game, and a park
+  with no people is forgotten. A game starts with no last calls.
+
+**The tests work in these ways:**
+- Random games are played beside a plain version of the rules (src/plain_game.tests), and have to
+  agree on every move, event, rider and coin. Buses that tie have to get their share of passengers
+  (src/ties.tests).
+- The board is checked against the game, and computers' moves are worked out again from nothing but
+  the printed board (src/computer_games.tests).
+- The scenes in src/scenes run the whole server on a simulated network and clock. Players act at once,
+  repeat moves, hang up, come back, stay silent and stop reading. For secrecy, a scene is run with a
+  call and with a rest, and every byte that the others receive is compared.
+- Against the built server, test/lost_lines.py drops a player's packets or leaves her replies unread,
+  and test/run.stet plays 50 games of six at once.
+
+Nothing checks how long a reply takes, and no test fills the server.
 
 Indexes and arithmetic that aren't proved safe are checked at run time. A failure there undoes that
 one change, and other parks carry on. If it's in playing a round, that park is stuck until the server
 is restarted. No input is known to cause one, and no test does. A failure in asking whether a park is
-due would end the server, so that's proved not to fail. No test fills the server.
+due would end the server, so that step is proved not to fail.
