@@ -67,7 +67,7 @@ pub fn move_stays_secret(
   b_refusal = b.answer(name, action, now, edit b_mail)
   prove a_refusal == b_refusal
 
-  // Taking one action at a time keeps each search short.
+  // Without the cases, this takes over a minute to prove.
   prove differ_only_in_secrets(a, b) by { cases action }
   prove if action is :join and a_refusal is none { a_mail == b_mail } by {
     if a.sitting is some(one) and b.sitting is some(other) {
@@ -75,7 +75,7 @@ pub fn move_stays_secret(
     }
   }
 
-  prove a_mail == b_mail by { cases action }
+  prove a_mail == b_mail by { cases action }  // Taking one action at a time keeps the search short.
   a_is_due = a.is_due(now)
   b_is_due = b.is_due(now)
   proof_only(
